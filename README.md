@@ -1,0 +1,2 @@
+# soundkeys
+Rewrites names into phonetic keys, by contextual rules that may branch. SPEC.md describes it.
