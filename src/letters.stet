@@ -9,6 +9,12 @@ pub fn fold(text: Str) -> List<Char> {
   if text.is_ascii() { fold_ascii(text) } else { fold_unicode(text) }
 }
 
+// Like `fold`, but returns none if it would drop anything. A rule for "o'" can never match, and
+// reading it as one for "o" would change other names' keys.
+pub fn fold_strictly(text: Str) -> List<Char>? {
+  if text.char_list().all(is_spelling) { fold(text) } else { none }
+}
+
 fn fold_ascii(text: Str) -> List<Char> {
   var letters = List<Char>()
   for byte in text.bytes {
@@ -35,7 +41,7 @@ fn fold_unicode(text: Str) -> List<Char> {
 }
 
 // Whether a character is a letter, an accent or a digit, and not punctuation, a space or a symbol.
-pub fn is_spelling(c: Char) -> Bool {
+fn is_spelling(c: Char) -> Bool {
   // Unicode files these apostrophes and primes under letters. One is the ʻokina of Kaʻuhane.
   if c is '\u{2b9}'..='\u{2df}' or unicode.is_default_ignorable(c) { return false }
   unicode.is_letter(c)

@@ -1,0 +1,54 @@
+// Whether a context fits when the letter group starts right after `left`.
+fn fits_left(context: Str, left: Str) -> Bool {
+  parsed = parse(context, :before) else panic("not a context")
+  parsed.fits_before("{left}xx".char_list(), left.char_count())
+}
+
+// Whether a context fits when the letter group ends right before `right`.
+fn fits_right(context: Str, right: Str) -> Bool {
+  parsed = parse(context, :after) else panic("not a context")
+  parsed.fits_after("xx{right}".char_list(), 2)
+}
+
+test fits_left {
+  "", ""         => true
+  "^", ""        => true
+  "^", "a"       => false
+  "^mc", "mc"    => true
+  "^mc", "amc"   => false
+  "^mc", "c"     => false
+  "mc", "cm"     => false
+  "[ao]u", "lau" => true
+  "[ao]u", "leu" => false
+  "[^ao]", "e"   => true
+  "[^ao]", "o"   => false
+  "[^ao]", ""    => false
+  "^ s", "as"    => true
+  "^ s", "sa"    => false
+}
+
+test fits_right {
+  "", "a"            => true
+  "$", ""            => true
+  "$", "s"           => false
+  "$ s$", "s"        => true
+  "$ s$", "ss"       => false
+  "[EI]", "in"       => true
+  "r[ae][^r]", "re"  => false
+  "r[ae][^r]", "ret" => true
+  "[u\u{308}ö]", "ü" => true
+  "[u\u{308}ö]", "u" => false
+}
+
+test "a malformed context is refused" {
+  text = each("[ab", "ab]", "[]", "[^]", "[^^a]", "[a[b]]", "[a-z]", "a,b", "o'", "a^", "$a")
+  expect parse(text, each(Side.all)) is none
+}
+
+test "an edge on the wrong side is refused, since it could never fit" {
+  expect parse("a$", :before) is none and parse("^a", :after) is none
+}
+
+test "a context lists the letters that it names" {
+  expect parse("^ñ[^ae] b", :before)?.letters() == "ñaeb".char_list()
+}
