@@ -71,6 +71,12 @@ fn Slot.accepts(self, found: Char?) -> Bool {
   }
 }
 
+// Whether this plainly fits wherever `other` does, because it's empty or has all of its patterns.
+pub fn Context.covers(self, other: Context) -> Bool {
+  @patterns.is_empty()
+    or (not other.patterns.is_empty() and other.patterns.all(pattern => @patterns.has(pattern)))
+}
+
 // Returns every letter that the context names.
 pub fn Context.letters(self) -> List<Char> {
   var named = List<Char>()

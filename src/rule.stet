@@ -1,0 +1,33 @@
+// A rule as its author writes it, and what can be wrong with one.
+
+// One way that a letter group might be said.
+pub data Sound {
+  // What it adds to a key. Each character is one sound, so "KS" is two, and "" is silence.
+  symbols: Text,
+  // The languages in which it's said that way. With none, it suits every language.
+  languages: List<Text> = [],
+}
+
+pub data Rule {
+  letters: Text,
+  // What has to stand on each side of the letters, such as "^ [aeiou]". Empty means anything.
+  before: Text = "",
+  after: Text = "",
+  // The likeliest comes first.
+  sounds: List<Sound>,
+}
+
+pub type Problem = bad_letters | bad_before | bad_after | no_sounds | bad_language | never_used
+
+Problem is Shown {
+  fn text(self) -> Text {
+    match self {
+      :bad_letters => "the letter group has to be letters, with no spaces or punctuation"
+      :bad_before => "the context before has to be patterns such as ^mc or [aeiou]"
+      :bad_after => "the context after has to be patterns such as s$ or [aeiou]"
+      :no_sounds => "there has to be at least one sound, even if it's silence"
+      :bad_language => "a language tag is blank"
+      :never_used => "an earlier rule for the same letters fits wherever this one does"
+    }
+  }
+}
