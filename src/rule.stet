@@ -8,6 +8,10 @@ pub data Sound {
   languages: List<Text> = [],
 }
 
+internal fn Sound.suits(self, language: Str) -> Bool {
+  @languages.is_empty() or @languages.any(tag => tag == language)
+}
+
 pub data Rule {
   letters: Text,
   // What has to stand on each side of the letters, such as "^ [aeiou]". Empty means anything.
