@@ -1,3 +1,48 @@
 // Rewrites names into phonetic keys, so that a name can be found by someone who has only heard it.
+//
+// A spelling that could be said in several ways gets several keys. Store a name under each of its
+// keys, and look up each key of the name that you're searching for.
 
 pub module
+
+import ./src/ranking
+import ./src/rule
+import ./src/rulebook { Rulebook }
+
+pub type Rule = rule.Rule
+pub type Sound = rule.Sound
+pub type Problem = rule.Problem
+pub type Keys = ranking.Keys
+pub type Limit = ranking.Limit
+
+pub const default_limit: Limit = 8
+
+// A table of rules, checked and ready to use.
+pub type Rules { book: Rulebook }
+
+// The first row is 1.
+pub data InvalidRule { row: Int, problem: Problem }
+
+InvalidRule is Shown {
+  fn text(self) -> Text { "row {@row} of the rules: {@problem}" }
+}
+
+// Where several rules for the same letters fit, the first of them is used.
+pub fn Rules.new(rules: [Rule]) -> Rules fails InvalidRule {
+  var book = Rulebook.new()
+  for index, each_rule in rules {
+    book.add(each_rule) catch problem { fail InvalidRule { row: index + 1, problem } }
+  }
+
+  Rules { book }
+}
+
+// Returns the best keys for a name. There are none if it has no letters or digits, or if every way
+// to say it would mix languages.
+pub fn Rules.keys(self, name: Str, limit: Limit = default_limit) -> Keys {
+  letters = @book.letters_of(name)
+
+  // An empty key would make all blank names match each other.
+  if letters.is_empty() { return Keys { ranked: [], is_cut_off: false } }
+  ranking.best_keys(@book.split(letters), limit)
+}
