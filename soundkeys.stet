@@ -6,6 +6,7 @@
 pub module
 
 import ./src/ranking
+import ./src/rows
 import ./src/rule
 import ./src/rulebook { Rulebook }
 
@@ -20,7 +21,7 @@ pub const default_limit: Limit = 8
 // A table of rules, checked and ready to use.
 pub type Rules { book: Rulebook }
 
-// The first row is 1.
+// `row` is the position in a list of rules, or the line in a text. The first is 1.
 pub data InvalidRule { row: Int, problem: Problem }
 
 InvalidRule is Shown {
@@ -32,6 +33,23 @@ pub fn Rules.new(rules: [Rule]) -> Rules fails InvalidRule {
   var book = Rulebook.new()
   for index, each_rule in rules {
     book.add(each_rule) catch problem { fail InvalidRule { row: index + 1, problem } }
+  }
+
+  Rules { book }
+}
+
+// Reads a table with a rule on each line, such as "c | | [eiy] | S, C (italian)". README.md has the
+// format.
+pub fn Rules.parse(text: Str) -> Rules fails InvalidRule {
+  var book = Rulebook.new()
+
+  // Some editors start a file with a byte order mark.
+  for index, line in text.trim_prefix("\u{feff}").lines() {
+    {
+      if rows.parse(line) is some(parsed) { book.add(parsed) }
+    } catch problem {
+      fail InvalidRule { row: index + 1, problem }
+    }
   }
 
   Rules { book }

@@ -54,3 +54,18 @@ test "a bad rule is reported by its row" {
   rules = [Rule { letters: "a", sounds: [sound("A")] }, Rule { letters: "b", sounds: [] }]
   expect Rules.new(rules) fails InvalidRule { row: 2, problem: :no_sounds }
 }
+
+test "a table can be read from text" {
+  rules =
+    Rules.parse("\u{feff}# Two rules.\r\n\r\nw | ^ | | W, V (german)\r\ne | [^aeiou] | $ | -, E")
+  expect rules.keys("Wade").ranked == ["Wad", "Vad", "WadE", "VadE"]
+}
+
+test "a bad line is reported by its number, counting comments and blank lines" {
+  expect Rules.parse("# Vowels\n\na | | A") fails InvalidRule { row: 3, problem: :bad_columns }
+  expect Rules.parse("a | | | A\na | ^ | | B") fails InvalidRule { row: 2, problem: :never_used }
+
+  message = "{InvalidRule { row: 3, problem: :bad_columns }}"
+  expect message
+    == "row 3 of the rules: there have to be four columns: letters | before | after | sounds"
+}

@@ -21,15 +21,25 @@ pub data Rule {
   sounds: List<Sound>,
 }
 
-pub type Problem = bad_letters | bad_before | bad_after | no_sounds | bad_language | never_used
+pub type Problem =
+  | bad_columns
+  | bad_letters
+  | bad_before
+  | bad_after
+  | no_sounds
+  | bad_sound
+  | bad_language
+  | never_used
 
 Problem is Shown {
   fn text(self) -> Text {
     match self {
+      :bad_columns => "there have to be four columns: letters | before | after | sounds"
       :bad_letters => "the letter group has to be letters, with no spaces or punctuation"
       :bad_before => "the context before has to be patterns such as ^mc or [aeiou]"
       :bad_after => "the context after has to be patterns such as s$ or [aeiou]"
       :no_sounds => "there has to be at least one sound, even if it's silence"
+      :bad_sound => "the sounds have to be written like this: K, SH (french german), -"
       :bad_language => "a language tag is blank"
       :never_used => "an earlier rule for the same letters fits wherever this one does"
     }
