@@ -21,6 +21,12 @@ pub const default_limit: Limit = 8
 // A table of rules, checked and ready to use.
 pub type Rules { book: Rulebook }
 
+const english_table: Str = embed "english.rules"
+
+// Rules for names as an English speaker might say or hear them. They give every name that has a
+// letter or a digit at least one key.
+pub const english: Rules = Rules.parse(english_table) catch e { panic("{e}") }
+
 // `row` is the position in a list of rules, or the line in a text. The first is 1.
 pub data InvalidRule { row: Int, problem: Problem }
 

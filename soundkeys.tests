@@ -69,3 +69,11 @@ test "a bad line is reported by its number, counting comments and blank lines" {
   expect message
     == "row 3 of the rules: there have to be four columns: letters | before | after | sounds"
 }
+
+// This is why no name is left without a key: whichever rules fit, English can say them all.
+test "each English rule has a sound that suits English" {
+  for line in english_table.lines() {
+    parsed = rows.parse(line) else continue
+    expect parsed.sounds.any(s => s.languages.is_empty() or s.languages.has("english"))
+  }
+}

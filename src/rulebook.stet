@@ -5,7 +5,7 @@ import ./letters
 import ./rule { Problem, Rule, Sound }
 
 // A rule that has been checked, with its letters folded and its contexts parsed.
-data Entry { group: List<Char>, before: Context, after: Context, sounds: Frozen<List<Sound>> }
+data Entry { group: List<Char>, before: Context, after: Context, sounds: List<Sound> }
 
 pub type Rulebook {
   entries: List<Entry>,
@@ -16,7 +16,7 @@ pub type Rulebook {
 }
 
 // The letters of a name from `start` up to `end`, and the sounds that they might make.
-pub data Step { start: Size, end: Size, sounds: Frozen<List<Sound>> }
+pub data Step { start: Size, end: Size, sounds: List<Sound> }
 
 pub fn Rulebook.new() -> Rulebook { Rulebook { entries: [], by_initial: Map(), alphabet: Set() } }
 
@@ -44,7 +44,7 @@ fn compile(rule: Rule) -> Entry fails Problem {
     languages: sound.languages.map(tag => unicode.name_key(tag)),
   })
 
-  Entry { group, before, after, sounds: Frozen.of(sounds) }
+  Entry { group, before, after, sounds }
 }
 
 fn Entry.hides(self, later: Entry) -> Bool {
@@ -89,8 +89,7 @@ fn Rulebook.step_at(self, name: [Char], at: Size) -> Step {
     return Step { start: at, end: at + entry.group.size, sounds: entry.sounds }
   }
 
-  itself: List<Sound> = [Sound { symbols: "{name[at]}" }]
-  Step { start: at, end: at + 1, sounds: Frozen.of(itself) }
+  Step { start: at, end: at + 1, sounds: [Sound { symbols: "{name[at]}" }] }
 }
 
 // Returns the position of the longest rule that fits, or of the first of several that are as long.

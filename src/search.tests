@@ -1,6 +1,6 @@
 // A step whose sounds suit every language.
 fn either(alternatives: [Str]) -> Step {
-  Step { start: 0, end: 1, sounds: Frozen.of(alternatives.map(symbols => Sound { symbols })) }
+  Step { start: 0, end: 1, sounds: alternatives.map(symbols => Sound { symbols }) }
 }
 
 fn choices_of(steps: [Step], limit: Int, language: Str = "") -> Text {
@@ -37,7 +37,7 @@ test "only the language's own sounds are chosen" {
     Sound { symbols: "V", languages: ["german", "polish"] },
   ]
 
-  steps = [Step { start: 0, end: 1, sounds: Frozen.of(sounds) }]
+  steps = [Step { start: 0, end: 1, sounds }]
   expect choices_of(steps, 9, "english") == "[0]"
   expect choices_of(steps, 9, "polish") == "[1]"
   expect choices_of(steps, 9, "french") == ""

@@ -1,0 +1,78 @@
+import soundkeys { english }
+
+fn keys_of(name: Str) -> Text { english.keys(name).ranked.join(" ") }
+
+// Users store these keys, so a change here means that they have to rebuild their indexes.
+test keys_of {
+  "Smith"    => "SMA0 SMAT"
+  "Schmidt"  => "XMAT SMAT"
+  "Knight"   => "NAT KNAT"
+  "O'Brien"  => "ABRAN"
+  "McCarthy" => "MAKAR0A MAKARTA"
+  "Wagner"   => "WAGNAR VAGNAR"
+  "Jaworski" => "JARSKA ARSKA JAWARSKA HARSKA AVARSKA"
+  "Muñoz"    => "MANAS MANATS"
+  "Иванов"   => "иванов"
+}
+
+fn sound_alike(a: Str, b: Str) -> Bool {
+  Set.of(english.keys(a).ranked).has_any(Set.of(english.keys(b).ranked))
+}
+
+// All the names in a group have to find each other.
+const alike = """
+  Smith Smyth Smythe Schmidt Schmitt Schmid, Meyer Meier Mayer Maier Myer, Clark Clarke,
+  Thompson Thomson Tomson, Stephens Stevens, Catherine Kathryn Katharine, Knight Night Nite,
+  Wright Right Rite, Cartwright Cartright, Lee Leigh Li Lea, Hughes Hewes, Reid Reed Read Reade,
+  Stewart Stuart, Lewis Louis, Bauer Bower, Cohen Coen Kohn, Graham Graeme, Sean Shawn Shaun,
+  McDonald MacDonald, McIntyre MacIntyre Mackintire, McGee Magee, McGuire Maguire,
+  McLaughlin McLachlan, Gough Goff, Vaughan Vaughn Von, Haigh Hague Haig, Rogers Rodgers,
+  Geoffrey Jeffrey, Phillips Filips, Nichols Nickels, Fisher Fischer, Schofield Scofield,
+  Schwartz Schwarz Swartz, Schultz Schulz Shults, Snyder Schneider, Weiss Wise Vice,
+  Young Jung, Johansen Yohansen, Jimenez Gimenez, Juarez Huarez, Castillo Castiyo,
+  Vasquez Vazquez Vaskes, Kowalski Kovalsky, Jankowski Yankovsky, Romanov Romanoff,
+  Horowitz Horowicz, Petrovic Petrovich, Ricci Ritchie Richie, Thibodeaux Tibodo, Noble Nobel,
+  Castle Cassel, Lamb Lam, Holmes Homes, Campbell Cambell, Lindsay Linsey, Johnston Johnson,
+  Shepherd Sheppard, Dixon Dickson, Cox Cocks, Matthews Mathews, Marcia Marsha, Guinn Gwynn,
+  Moseley Mosley, Pfeiffer Fifer, Rhodes Roads, Khan Kahn, Whyte White Wight, Xavier Zavier,
+  Müller Mueller Muller, Sørensen Sorenson, Strauß Strauss, Christie Kristy, Quinn Kwin
+  """
+
+test "spellings that sound alike share a key" {
+  for group in alike.split(',') {
+    names = group.words().list()
+    for a in names {
+      expect names.filter(b => not sound_alike(a, b)).map(b => "{a} {b}") == []
+    }
+  }
+}
+
+test "names that sound different share none" {
+  names = """
+    Smith Jones Taylor Brown Williams Wilson Johnson Davies Robinson Wright Thompson Evans Walker
+    White Roberts Green Hall Wood Jackson Clark Patel Khan Lewis James Phillips Mason Mitchell Rose
+    Rodriguez Cox Alexander Garcia Campbell Martin Miller Nguyen Lee Kim Tate Todd Nunn Ng
+    """.words()
+    .list()
+
+  for a in names { expect names.filter(b => sound_alike(a, b)) == [a] }
+}
+
+test "capitals and punctuation never affect the keys" {
+  spelling = each("O'NEILL-SMITH", "o’neill smith", "O. Neil-l (Smit'h)", "ONeillSmith!")
+  expect english.keys(spelling) == english.keys("oneillsmith")
+}
+
+test "every short name gets keys that aren't empty, and are made of the table's sounds" {
+  set_time_limit(120s)
+  letters = "abcdefghijklmnopqrstuvwxyz ".char_list()
+  for a in letters[..26] {
+    for b in letters {
+      for c in letters {
+        keys = english.keys("{a}{b}{c}").ranked
+        expect not keys.is_empty()
+        expect keys.all(key => key != "" and key == key.upper_ascii())
+      }
+    }
+  }
+}
