@@ -76,3 +76,9 @@ test "every short name gets keys that aren't empty, and are made of the table's 
     }
   }
 }
+
+test "a very long name that branches all the way still gets its best keys" {
+  keys = english.keys("Jachighze".repeat(1000), 2)
+  expect keys.is_cut_off and keys.ranked.size == 2
+  expect keys.ranked[0] == "JACAS" + "AJACAS".repeat(999)
+}
