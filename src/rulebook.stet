@@ -14,6 +14,9 @@ pub type Rulebook {
   // Every letter that a rule names. These keep their accents.
   alphabet: Set<Char>,
 }
+  claim every index, entry in @entries {
+    entry.group.size > 0 and @by_initial.get(entry.group[0]) is some(indexes) and indexes.has(index)
+  }
 
 // The letters of a name from `start` up to `end`, and the sounds that they might make.
 pub data Step { start: Size, end: Size, sounds: List<Sound> }
@@ -21,6 +24,8 @@ pub data Step { start: Size, end: Size, sounds: List<Sound> }
 pub fn Rulebook.new() -> Rulebook { Rulebook { entries: [], by_initial: Map(), alphabet: Set() } }
 
 pub fn Rulebook.add(edit self, rule: Rule) fails Problem {
+  claim if succeeds { @entries == old @entries + [compile(rule)] }
+
   entry = compile(rule)
 
   // Someone who writes a row for each language expects a branch, and would lose all but the first.
@@ -71,8 +76,13 @@ pub fn Rulebook.letters_of(self, name: Str) -> List<Char> {
 // Splits a name from left to right. A letter that no rule fits stands for itself, so that names in
 // an alphabet that the table doesn't cover still get keys, and don't all get the same one.
 pub fn Rulebook.split(self, name: [Char]) -> List<Step> {
+  claim @is_split(name, result)
+
   var steps = List<Step>(), at: Size = 0
   while at < name.size {
+    invariant at <= name.size and at == end_of(steps, steps.size)
+    invariant every i, done in steps { done.start == end_of(steps, i) and @is_step(name, done) }
+
     step = @step_at(name, at)
     at = step.end
     steps.push(step)
@@ -83,6 +93,7 @@ pub fn Rulebook.split(self, name: [Char]) -> List<Step> {
 
 fn Rulebook.step_at(self, name: [Char], at: Size) -> Step {
   require at < name.size
+  claim result.start == at and @is_step(name, result)
 
   if @longest_fit(name, at) is some(index) {
     entry = @entries[index]
@@ -95,9 +106,34 @@ fn Rulebook.step_at(self, name: [Char], at: Size) -> Step {
 // Returns the position of the longest rule that fits, or of the first of several that are as long.
 fn Rulebook.longest_fit(self, name: [Char], at: Size) -> Size? {
   require at < name.size
+  claim if result is some(index) {
+    index < @entries.size and @entries[index].fits(name, at) and every other in @entries {
+      if other.fits(name, at) { other.group.size <= @entries[index].group.size }
+    }
+  } else {
+    every entry in @entries { not entry.fits(name, at) }
+  }
 
   var best: Size? = none, longest = 0
-  for index in @starting_with(name[at]) {
+  candidates = @starting_with(name[at])
+  prove every index, entry in @entries {
+    if entry.fits(name, at) { candidates.has(index) }
+  }
+
+  for done, index in candidates {
+    invariant if best is some(found) {
+      found < @entries.size
+        and @entries[found].fits(name, at)
+        and @entries[found].group.size == longest
+    } else {
+      longest == 0
+    }
+
+    invariant every tried in candidates[..done] {
+      tried < @entries.size
+        and if @entries[tried].fits(name, at) { @entries[tried].group.size <= longest }
+    }
+
     entry = @entries[index]
     if entry.group.size > longest and entry.fits(name, at) {
       best = index
@@ -106,4 +142,33 @@ fn Rulebook.longest_fit(self, name: [Char], at: Size) -> Size? {
   }
 
   best
+}
+
+// Whether the steps cover the name from start to end, and each is right for its position.
+pub spec fn Rulebook.is_split(self, name: [Char], steps: [Step]) -> Bool {
+  end_of(steps, steps.size) == name.size
+    and every i, step in steps { step.start == end_of(steps, i) and @is_step(name, step) }
+}
+
+// Where the first `count` steps end.
+spec fn end_of(steps: [Step], count: Int) -> Int {
+  if 1 <= count <= steps.size { steps[count - 1].end } else { 0 }
+}
+
+// A step is as long as any rule that fits there, and has the sounds of a fitting rule of its
+// length. If no rule fits, it's one letter.
+spec fn Rulebook.is_step(self, name: [Char], step: Step) -> Bool {
+  step.start < step.end <= name.size
+    and (every entry in @entries {
+      if entry.fits(name, step.start) { entry.group.size <= step.end - step.start }
+    })
+    and if any entry in @entries { entry.fits(name, step.start) } {
+      any entry in @entries {
+        entry.fits(name, step.start)
+          and step.end == step.start + entry.group.size
+          and step.sounds == entry.sounds
+      }
+    } else {
+      step.end == step.start + 1
+    }
 }
