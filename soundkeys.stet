@@ -64,6 +64,18 @@ pub fn Rules.parse(text: Str) -> Rules fails InvalidRule {
 // Returns the best keys for a name. There are none if it has no letters or digits, or if every way
 // to say it would mix languages.
 pub fn Rules.keys(self, name: Str, limit: Limit = default_limit) -> Keys {
+  spec seen = @book.letters_of(name)
+  spec steps = @book.split(seen)
+
+  claim @book.is_split(seen, steps)
+  claim every key in result.ranked { ranking.is_key(steps, key) }
+  claim every key in result.ranked { ranking.has_no_repeats(key.char_list()) }
+  claim ranking.are_distinct(result.ranked)
+  claim result.ranked.size <= limit
+  claim if result.is_cut_off {
+    result.ranked.size == limit and ranking.has_another_key(steps, result.ranked)
+  }
+
   letters = @book.letters_of(name)
 
   // An empty key would make all blank names match each other.

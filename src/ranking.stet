@@ -13,8 +13,20 @@ pub data Keys {
 }
 
 pub fn best_keys(steps: [Step], limit: Limit) -> Keys {
+  claim every key in result.ranked { is_key(steps, key) and has_no_repeats(key.char_list()) }
+  claim are_distinct(result.ranked)
+  claim result.ranked.size <= limit
+  claim if result.is_cut_off {
+    result.ranked.size == limit and has_another_key(steps, result.ranked)
+  }
+
   var ranked = List<Text>(), seen = Set<Text>()
   for reading in candidates(steps, limit) {
+    invariant ranked.size <= limit and are_distinct(ranked)
+    invariant every key in ranked {
+      seen.has(key) and is_key(steps, key) and has_no_repeats(key.char_list())
+    }
+
     key = Text.from_chars(spell(steps, reading.choices))
     if seen.has(key) { continue }
     if ranked.size == limit { return Keys { ranked, is_cut_off: true } }
@@ -27,6 +39,8 @@ pub fn best_keys(steps: [Step], limit: Limit) -> Keys {
 
 // Sounds are compatible if one language has them all, so each language is searched by itself.
 fn candidates(steps: [Step], limit: Limit) -> List<Reading> {
+  claim every reading in result { is_compatible(steps, reading.choices) }
+
   var readings = List<Reading>()
   for language in languages_to_try(steps) {
     readings.append(search.best_readings(steps, language, limit))
@@ -51,12 +65,63 @@ fn languages_to_try(steps: [Step]) -> List<Str> {
 
 // Joins the chosen sounds, and merges each run of one sound.
 fn spell(steps: [Step], choices: [Size]) -> List<Char> {
+  claim result == merged(spoken(steps, choices, steps.size))
+  claim has_no_repeats(result)
+
   var key = List<Char>()
   for at, step in steps {
-    for symbol in step.sounds[choices[at]].symbols.chars {
+    invariant key == merged(spoken(steps, choices, at))
+
+    symbols = step.sounds[choices[at]].symbols.char_list()
+    for done, symbol in symbols {
+      invariant key == merged(spoken(steps, choices, at) + symbols[..done])
+
       if key.last() != symbol { key.push(symbol) }
     }
   }
 
   key
+}
+
+// Whether a key is one sound from each step, all in one language, with repeats merged.
+pub spec fn is_key(steps: [Step], key: Str) -> Bool {
+  any choices: List<Size> {
+    is_compatible(steps, choices) and key.char_list() == merged(spoken(steps, choices, steps.size))
+  }
+}
+
+pub spec fn has_another_key(steps: [Step], keys: [Text]) -> Bool {
+  any key: Text { is_key(steps, key) and not keys.has(key) }
+}
+
+spec fn is_compatible(steps: [Step], choices: [Size]) -> Bool {
+  any language: Text { search.is_in_language(steps, choices, language) }
+}
+
+// The chosen sounds of the first `count` steps.
+spec fn spoken(steps: [Step], choices: [Size], count: Int) -> [Char] {
+  if count <= 0 { return [] }
+  step = steps.get(count - 1) else return []
+  choice = choices.get(count - 1) else return []
+  sound = step.sounds.get(choice) else return []
+  spoken(steps, choices, count - 1) + sound.symbols.char_list()
+}
+
+// Leaves out each sound that's the same as the one before it.
+spec fn merged(symbols: [Char]) -> [Char] {
+  claim has_no_repeats(result) and result.last() == symbols.last()
+
+  last = symbols.last() else return []
+  earlier = symbols[..symbols.size - 1]
+  if earlier.last() == last { merged(earlier) } else { merged(earlier) + [last] }
+}
+
+pub spec fn has_no_repeats(symbols: [Char]) -> Bool {
+  every i in 1..symbols.size { symbols[i - 1] != symbols[i] }
+}
+
+pub spec fn are_distinct(keys: [Text]) -> Bool {
+  every i in 0..keys.size {
+    every j in 0..i { keys[i] != keys[j] }
+  }
 }

@@ -35,9 +35,16 @@ fn Prefixes.extended(edit self, start: Prefix, symbols: Str) -> Prefix {
 // Returns the best reading of each of the best keys, in order. There's one more than `limit` if
 // the language has that many keys.
 pub fn best_readings(steps: [Step], language: Str, limit: Int) -> List<Reading> {
+  claim every reading in result { is_in_language(steps, reading.choices, language) }
+
   var prefixes = Prefixes { ids: Map() }
   var layers: List<List<Branch>> = [[Branch { prefix: silence, cost: 0, parent: 0, choice: 0 }]]
   for at, step in steps {
+    invariant layers.size == at + 1
+    invariant every i in 0..at {
+      every branch in layers[i + 1] { allows(steps[i].sounds, branch.choice, language) }
+    }
+
     var branches = branch_out(layers[at], step.sounds, language, edit prefixes)
     keep_best(edit branches, limit)
     layers.push(branches)
@@ -45,8 +52,10 @@ pub fn best_readings(steps: [Step], language: Str, limit: Int) -> List<Reading> 
 
   var readings = List<Reading>()
   for rank, branch in layers[steps.size] {
+    invariant every reading in readings { is_in_language(steps, reading.choices, language) }
+
     if rank > limit { break }
-    readings.push(Reading { choices: trace_back(layers, branch), cost: branch.cost })
+    readings.push(Reading { choices: trace_back(layers, rank), cost: branch.cost })
   }
 
   readings
@@ -60,6 +69,8 @@ fn branch_out(
   language: Str,
   edit prefixes: Prefixes,
 ) -> List<Branch> {
+  claim every branch in result { allows(sounds, branch.choice, language) }
+
   var branches = List<Branch>()
   for choice, sound in sounds {
     if not sound.suits(language) { continue }
@@ -74,6 +85,8 @@ fn branch_out(
 
 // Ranks the branches, and drops those that repeat a better one or are too far behind.
 fn keep_best(edit branches: List<Branch>, limit: Int) {
+  claim every branch in branches { (old branches).has(branch) }
+
   if branches.size <= 1 { return }
   branches.sort_by(branch => branch.cost)
 
@@ -86,12 +99,23 @@ fn keep_best(edit branches: List<Branch>, limit: Int) {
   })
 }
 
-// Returns the choices that led to a branch of the last layer.
-fn trace_back(layers: [List<Branch>], last: Branch) -> List<Size> {
-  var choices = List<Size>.filled(layers.size - 1, 0), branch = last
+// Returns the choices that led to the branch at `rank` in the last layer.
+fn trace_back(layers: [List<Branch>], rank: Size) -> List<Size> {
+  claim result.size == layers.size - 1
+  claim every i, choice in result {
+    any branch in layers[i + 1] { branch.choice == choice }
+  }
+
+  var choices = List<Size>.filled(layers.size - 1, 0), position = rank
   for at in reverse 0..layers.size - 1 {
+    invariant choices.size == layers.size - 1
+    invariant every i in at..choices.size {
+      any branch in layers[i + 1] { branch.choice == choices[i] }
+    }
+
+    branch = layers[at + 1][position]
     choices[at] = branch.choice
-    branch = layers[at][branch.parent]
+    position = branch.parent
   }
 
   choices
@@ -106,4 +130,16 @@ pub fn Reading.is_better_than(self, other: Reading) -> Bool {
   }
 
   false
+}
+
+// Whether each step has a chosen sound, and none of those is tagged only for other languages.
+pub spec fn is_in_language(steps: [Step], choices: [Size], language: Str) -> Bool {
+  choices.size == steps.size
+    and every i, step in steps { allows(step.sounds, choices[i], language) }
+}
+
+spec fn allows(sounds: [Sound], choice: Size, language: Str) -> Bool {
+  choice < sounds.size
+    and (sounds[choice].languages.size == 0
+      or any tag in sounds[choice].languages { tag == language })
 }
