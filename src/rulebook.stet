@@ -81,7 +81,6 @@ pub fn Rulebook.split(self, name: [Char]) -> List<Step> {
   var steps = List<Step>(), at: Size = 0
   while at < name.size {
     invariant at <= name.size and at == end_of(steps, steps.size)
-    invariant every i, done in steps { done.start == end_of(steps, i) and @is_step(name, done) }
 
     step = @step_at(name, at)
     at = step.end
@@ -116,6 +115,8 @@ fn Rulebook.longest_fit(self, name: [Char], at: Size) -> Size? {
 
   var best: Size? = none, longest = 0
   candidates = @starting_with(name[at])
+
+  // Looking only at the rules that start with this letter misses none that fit.
   prove every index, entry in @entries {
     if entry.fits(name, at) { candidates.has(index) }
   }

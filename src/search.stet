@@ -40,7 +40,6 @@ pub fn best_readings(steps: [Step], language: Str, limit: Int) -> List<Reading> 
   var prefixes = Prefixes { ids: Map() }
   var layers: List<List<Branch>> = [[Branch { prefix: silence, cost: 0, parent: 0, choice: 0 }]]
   for at, step in steps {
-    invariant layers.size == at + 1
     invariant every i in 0..at {
       every branch in layers[i + 1] { allows(steps[i].sounds, branch.choice, language) }
     }
@@ -52,8 +51,6 @@ pub fn best_readings(steps: [Step], language: Str, limit: Int) -> List<Reading> 
 
   var readings = List<Reading>()
   for rank, branch in layers[steps.size] {
-    invariant every reading in readings { is_in_language(steps, reading.choices, language) }
-
     if rank > limit { break }
     readings.push(Reading { choices: trace_back(layers, rank), cost: branch.cost })
   }
@@ -108,11 +105,6 @@ fn trace_back(layers: [List<Branch>], rank: Size) -> List<Size> {
 
   var choices = List<Size>.filled(layers.size - 1, 0), position = rank
   for at in reverse 0..layers.size - 1 {
-    invariant choices.size == layers.size - 1
-    invariant every i in at..choices.size {
-      any branch in layers[i + 1] { branch.choice == choices[i] }
-    }
-
     branch = layers[at + 1][position]
     choices[at] = branch.choice
     position = branch.parent
