@@ -24,6 +24,7 @@ test simplified {
   "Muñoz Péña", "ñ" => "muñozpeña"
   "Nguyễn", ""      => "nguyen"
   "Łætø Þórð", ""   => "laetothord"
+  "Œ Ə Đ Ħ Ŋ Ŧ", "" => "oeedhngt"
   "Ǿrsted", "ø"     => "ørsted"
   "Иванов 李", ""   => "иванов李"
 }

@@ -14,6 +14,9 @@ pub type Rulebook {
   // Every letter that a rule names. These keep their accents.
   alphabet: Set<Char>,
 }
+  claim every _, indexes in @by_initial {
+    every index in indexes { index < @entries.size }
+  }
   claim every index, entry in @entries {
     entry.group.size > 0 and @by_initial.get(entry.group[0]) is some(indexes) and indexes.has(index)
   }
@@ -80,6 +83,7 @@ pub fn Rulebook.split(self, name: [Char]) -> List<Step> {
 
   var steps = List<Step>(), at: Size = 0
   while at < name.size {
+    decreases name.size - at
     invariant at <= name.size and at == end_of(steps, steps.size)
 
     step = @step_at(name, at)
