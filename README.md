@@ -1,2 +1,66 @@
 # soundkeys
-Rewrites names into phonetic keys, by contextual rules that may branch. SPEC.md describes it.
+Rewrites names into phonetic keys, so that a name can be found by someone who has only heard it. A spelling that could be said in several ways gets several keys, with the likeliest first.
+
+Add it to your project with `stet add PATH/TO/THIS/FOLDER names/soundkeys`, and then:
+
+    import names/soundkeys { english }
+
+    fn main() {
+      Console.print(english.keys("Smith").ranked.join(" "))    // SMA0 SMAT
+      Console.print(english.keys("Schmidt").ranked.join(" "))  // XMAT SMAT
+
+      keys = english.keys("Jones", limit: 2)
+      Console.print("{keys.ranked.join(" ")} {keys.is_cut_off}")  // JANS ANS true
+    }
+
+Store each name under all of its keys, and look up all the keys of the name that you heard. demo/main.stet does that for a guest list. Build it with `stet build demo/main.stet -o tmp/demo`, and try `tmp/demo Myer Kovalsky`. Keys depend on the rules, so rebuild your index when those change.
+
+| Call | What it does |
+|-|-|
+| `english` | The included rules. They cover English names and common German, Slavic, French, Spanish and Italian spellings. english.rules has them, and says what the keys' letters mean. |
+| `Rules.parse(text)` | Reads your own table. It fails with an `InvalidRule`, which has the line and the problem. |
+| `Rules.new(rules)` | The same, from a list such as `[Rule { letters: "w", sounds: [Sound { symbols: "V", languages: ["german"] }] }]`. |
+| `rules.keys(name, limit = 8)` | Returns `ranked`, the best keys, and `is_cut_off`, which says whether there were more. The limit is at least 1. |
+
+Capitals, punctuation and spaces are ignored, so "O'Neill Smith" is read as "oneillsmith". To find someone by one of their names, get keys for each word. A name with no letters or digits has no keys.
+
+## Your own rules
+    import names/soundkeys { Rules }
+
+    const my_rules = """
+      # letters | before   | after | sounds
+      w         |          |       | W (english), V (german)
+      j         |          |       | J (english), Y (german polish)
+      c         |          | [eiy] | S
+      c         |          |       | K
+      ck        |          |       | K
+      e         | [^aeiou] | $ s$  | -, E
+      """
+
+    fn main() {
+      rules = Rules.parse(my_rules)
+      Console.print(rules.keys("Jackwace").ranked.join(" "))  // JaKWaS JaKWaSE YaKVaS YaKVaSE
+    }
+
+- **Letters.** The name is read from left to right. At each position, the rule with the longest letter group whose contexts fit is used, and in a tie, the first. A letter or digit that no rule fits stands for itself, like the a above.
+- **Contexts** are patterns with spaces between them, any of which may fit. A pattern has letters, `[aei]` for one of some letters, `[^aei]` for any other letter, `^` for the start of the name and `$` for its end. An empty context always fits.
+- **Sounds** have commas between them, and `-` is silence. Each character is one sound, so `KS` is two. A run of one sound is merged, even across silent letters.
+- **Languages** follow a sound in parentheses. A sound with none suits all. A key needs one language that all of its sounds share, which is why there's no `JaKVaS` above. If your table leaves a name no such language, it has no keys.
+- **Rank.** A rule's first sound costs 0, its second 1, and so on, and the key with the lowest total comes first. A tie goes to the one with the likelier sound at the last place where they differ.
+- **Accents** are dropped, and ø, ł, æ and the like become o, l and ae, except in a letter that your table names. If you name ü anywhere, it's a letter of its own everywhere, so give it a rule.
+
+The English rules take about 3 microseconds for a typical name. Time and memory grow with the name's length times the limit, and not with the number of pronunciations. A million letters that branch all the way take 10 seconds and 1.5 GB, so limit the length of names from strangers.
+
+## What's proved
+These hold for every table, name and limit, in each call that returns:
+- The name's letters are split from start to end, and each part uses the longest rule that fits there. Whether a rule fits, and which of two equally long ones is used, is only tested.
+- Each key is made of one sound from each part, and those sounds share a language.
+- No key has the same sound twice in a row.
+- The keys are distinct, and there are no more than the limit.
+- If the result says that it was cut off, it's full, and the name has another key.
+
+## What's only tested
+- That no key is missing, the keys are in the right order, and every cut is reported. These are compared with a model that follows every pronunciation, on generated tables and names.
+- That capitals and punctuation don't matter. This is tried with every cased letter, punctuation mark and symbol in Unicode.
+- Dropping accents, reading tables and refusing bad rules.
+- That the English rules give every name a key, join some 70 groups of spellings, and keep some 40 common names apart.
