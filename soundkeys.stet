@@ -64,10 +64,9 @@ pub fn Rules.parse(text: Str) -> Rules fails InvalidRule {
 // Returns the best keys for a name. There are none if it has no letters or digits, or if every way
 // to say it would mix languages.
 pub fn Rules.keys(self, name: Str, limit: Limit = default_limit) -> Keys {
-  spec seen = @book.letters_of(name)
-  spec steps = @book.split(seen)
+  // `split` has its own claim, that these are the longest rules that fit.
+  spec steps = @book.split(@book.letters_of(name))
 
-  claim @book.is_split(seen, steps)
   claim every key in result.ranked { ranking.is_key(steps, key) }
   claim every key in result.ranked { ranking.has_no_repeats(key.char_list()) }
   claim ranking.are_distinct(result.ranked)

@@ -150,7 +150,7 @@ fn Rulebook.longest_fit(self, name: [Char], at: Size) -> Size? {
 }
 
 // Whether the steps cover the name from start to end, and each is right for its position.
-pub spec fn Rulebook.is_split(self, name: [Char], steps: [Step]) -> Bool {
+spec fn Rulebook.is_split(self, name: [Char], steps: [Step]) -> Bool {
   end_of(steps, steps.size) == name.size
     and every i, step in steps { step.start == end_of(steps, i) and @is_step(name, step) }
 }
