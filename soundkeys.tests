@@ -48,6 +48,12 @@ test "languages have to be shared by all of a key's sounds, and not just by each
   expect rules.keys("abc") == Keys { ranked: [], is_cut_off: false }
 }
 
+test "the limit is 8 unless the caller gives one" {
+  rules = Rules.parse("a | | | A, B, C, D, E, F, G, H\nb | | | A, B, C, D, E, F, G, H, I")
+  expect rules.keys("a").ranked.size == 8 and not rules.keys("a").is_cut_off
+  expect rules.keys("b").ranked.size == 8 and rules.keys("b").is_cut_off
+}
+
 test "the largest limit gives every key" { expect shown("j", Int.max_value()) == "'J' 'Y' 'H'" }
 
 test "a bad rule is reported by its row" {

@@ -42,11 +42,15 @@ fn fold_unicode(text: Str) -> List<Char> {
 
 // Whether a character is a letter, an accent or a digit, and not punctuation, a space or a symbol.
 fn is_spelling(c: Char) -> Bool {
-  // Unicode files these apostrophes and primes under letters. One is the ʻokina of Kaʻuhane.
-  if c is '\u{2b9}'..='\u{2df}' or unicode.is_default_ignorable(c) { return false }
+  if is_apostrophe(c) or unicode.is_default_ignorable(c) { return false }
   unicode.is_letter(c)
     or is_mark(c)
     or unicode.category(c) is :decimal_number | :letter_number | :other_number
+}
+
+// Unicode files these apostrophes and primes under letters. One is the ʻokina of Kaʻuhane.
+fn is_apostrophe(c: Char) -> Bool {
+  c is '\u{2b9}'..='\u{2df}' | '\u{2ee}' | '\u{7f4}' | '\u{7f5}' | '\u{a78b}' | '\u{a78c}'
 }
 
 fn is_mark(c: Char) -> Bool {

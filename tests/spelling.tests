@@ -1,0 +1,81 @@
+// What counts in a name's spelling and what doesn't, as a caller sees it.
+import random
+import soundkeys { Rules, english }
+import unicode
+
+// With no rules, each letter stands for itself, so a key shows just what was read.
+fn read_as(name: Str) -> Text { Rules.new([]).keys(name).ranked.join(" ") }
+
+test "an apostrophe or a prime is ignored, even if Unicode counts it as a letter" {
+  for code in 0x2b9..=0x2df {
+    expect read_as("O{Char.of(u32(code)) else never}Brien") == "obrien"
+  }
+
+  // A double apostrophe, N'Ko's two, the saltillo in both cases, and the Greek prime.
+  for apostrophe in "\u{2ee}\u{7f4}\u{7f5}\u{a78b}\u{a78c}\u{374}".chars {
+    expect read_as("O{apostrophe}Brien") == "obrien"
+  }
+}
+
+test "the raised letters on each side of those are still letters" {
+  expect read_as("K\u{2b8}a\u{2e1}") == "kyal"
+}
+
+test "an invisible character is ignored, even if Unicode counts it as a letter or an accent" {
+  // Hangul's fillers are letters. The joiner and the variation selectors are accents.
+  invisible = each("\u{115f}", "\u{3164}", "\u{34f}", "\u{fe0f}", "\u{e0100}", "\u{ad}", "\u{200b}")
+  expect Rules.parse("ñ | | | NY").keys("Mun{invisible}\u{303}oz").ranked == ["muNYoz"]
+  expect english.keys(invisible).ranked == []
+}
+
+test "digits and numerals of every kind count" {
+  expect read_as("7 \u{667} \u{3007} \u{bf0}") == "7\u{667}\u{3007}\u{bf0}"
+}
+
+test "a letter keeps its accent if the table names it anywhere" {
+  row = each("xü | | | X", "x | ü | | X", "x | | ü | X", "x | [aü] | | X", "x | | a [^ü] | X")
+  expect Rules.parse(row).keys("Müllér").ranked == ["müler"]
+}
+
+test "a context can tell an accented letter from a plain one" {
+  rules = Rules.parse("g | | é | J\ng | ö | | Y\ng | | | G")
+  expect ["gé", "ge", "ög", "og"].map(name => rules.keys(name).ranked.join(" "))
+    == ["Jé", "Ge", "öY", "oG"]
+}
+
+const pieces: List<Text> = """
+  a e i o u y c h s t g n m l w sch mc ph gh 5 é ñ ü ø ß ı ǆ ﬁ σ ς ᾳ я 李 \u{301} \u{308}
+  """.words()
+  .map(piece => "{piece}")
+
+const punctuation: List<Text> = [
+  "",
+  "",
+  "",
+  " ",
+  "-",
+  "'",
+  ". ",
+  "’",
+  "´",
+  "\u{2bc}",
+  "\u{a0}",
+  "™",
+]
+
+test "capitals and punctuation never affect the keys, wherever they are" (seed: u32) {
+  var rng = random.new(seed)
+  accented = Rules.parse("ñ | | | NY, N\nü | ^ | | Y, U\nss | | $ | Z, S\nσ | | | S\ni | | é | J")
+  for size in 0..12 {
+    var plain = "", dressed = punctuation[rng.below(punctuation.size)] + ""
+    for _ in 0..size {
+      piece = pieces[rng.below(pieces.size)]
+      plain.add(piece)
+      dressed.add(if rng.below(2) == 0 { unicode.upper(piece) } else { piece })
+      dressed.add(punctuation[rng.below(punctuation.size)])
+    }
+
+    expect english.keys(dressed, 3) == english.keys(plain, 3)
+    expect accented.keys(dressed, 3) == accented.keys(plain, 3)
+  }
+}
