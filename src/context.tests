@@ -1,13 +1,13 @@
 // Whether a context fits when the letter group starts right after `left`.
 fn fits_left(context: Str, left: Str) -> Bool {
   parsed = parse(context, :before) else panic("not a context")
-  parsed.fits_before("{left}xx".char_list(), left.char_count())
+  parsed.fits_before(left.char_list())
 }
 
 // Whether a context fits when the letter group ends right before `right`.
 fn fits_right(context: Str, right: Str) -> Bool {
   parsed = parse(context, :after) else panic("not a context")
-  parsed.fits_after("xx{right}".char_list(), 2)
+  parsed.fits_after(right.char_list())
 }
 
 test fits_left {

@@ -63,8 +63,8 @@ fn Entry.fits(self, name: [Char], at: Size) -> Bool {
   end = at + @group.size
   end <= name.size
     and name[at..end] == @group
-    and @before.fits_before(name, at)
-    and @after.fits_after(name, end)
+    and @before.fits_before(name[..at])
+    and @after.fits_after(name[end..])
 }
 
 fn Rulebook.starting_with(self, letter: Char) -> [Size] {
