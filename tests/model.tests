@@ -4,41 +4,31 @@ import soundkeys { InvalidRule, Keys, Rule, Rules, Sound }
 
 const languages: List<Text> = ["dutch", "german", "polish"]
 
-// The model doesn't parse contexts. It knows what each of these few means.
-const befores: List<Text> = ["", "", "", "^", "a", "[^a]", "^b c"]
-const afters: List<Text> = ["", "", "", "$", "[ab]", "bc", "a$ c"]
+const alphabet: List<Text> = ["a", "b", "c"]
 
-fn fits(rule: Rule, left: Str, rest: Str) -> Bool {
-  right = rest.strip_prefix(rule.letters) else return false
-  fits_left = match rule.before {
-    "^" => left == ""
-    "a" => left.ends_with("a")
-    "[^a]" => left != "" and not left.ends_with("a")
-    "^b c" => left == "b" or left.ends_with("c")
-    else => true
-  }
+// The model doesn't parse patterns. It spells out every text that one stands for, with a ^ or a $
+// for the edge of the name.
+data Pattern { written: Text, texts: List<Text> }
 
-  fits_right = match rule.after {
-    "$" => right == ""
-    "[ab]" => right.starts_with("a") or right.starts_with("b")
-    "bc" => right.starts_with("bc")
-    "a$ c" => right == "a" or right.starts_with("c")
-    else => true
-  }
+data Row { letters: Text, before: List<Pattern>, after: List<Pattern>, sounds: List<Sound> }
 
-  fits_left and fits_right
+fn fits(row: Row, left: Str, rest: Str) -> Bool {
+  right = rest.strip_prefix(row.letters) else return false
+  fits_left = row.before.any(pattern => pattern.texts.any(text => "^{left}".ends_with(text)))
+  fits_right = row.after.any(pattern => pattern.texts.any(text => "{right}$".starts_with(text)))
+  (fits_left or row.before.is_empty()) and (fits_right or row.after.is_empty())
 }
 
 data Pronunciation { symbols: Text, choices: List<Int>, languages: List<Text> }
 
-fn pronunciations(rules: [Rule], name: Str) -> List<Pronunciation> {
+fn pronunciations(rules: [Row], name: Str) -> List<Pronunciation> {
   var all: List<Pronunciation> = [Pronunciation { symbols: "", choices: [], languages }]
   var at = 0
   while at < name.size {
     fitting = rules.filter(rule => fits(rule, name[..at], name[at..]))
     letter = name[at..at + 1]
     rule = fitting.sorted_by(rule => -rule.letters.size).first()
-      else Rule { letters: letter, sounds: [Sound { symbols: letter }] }
+      else Row { letters: letter, before: [], after: [], sounds: [Sound { symbols: letter }] }
 
     var longer = List<Pronunciation>()
     for start in all {
@@ -60,7 +50,7 @@ fn pronunciations(rules: [Rule], name: Str) -> List<Pronunciation> {
   all
 }
 
-fn all_keys(rules: [Rule], name: Str) -> List<Text> {
+fn all_keys(rules: [Row], name: Str) -> List<Text> {
   var compatible = pronunciations(rules, name).filter(way => not way.languages.is_empty())
   compatible.sort_by(way => (way.choices.sum(), way.choices.reversed()))
 
@@ -78,13 +68,39 @@ fn all_keys(rules: [Rule], name: Str) -> List<Text> {
 
 fn pick(edit rng: Rng, options: [Text]) -> Text { options[rng.below(options.size)] }
 
-fn word(edit rng: Rng, alphabet: [Text], size: Int) -> Text {
+fn word(edit rng: Rng, options: [Text], size: Int) -> Text {
   var text = ""
-  for _ in 0..size { text.add(pick(edit rng, alphabet)) }
+  for _ in 0..size { text.add(pick(edit rng, options)) }
   text
 }
 
-fn random_rule(edit rng: Rng) -> Rule {
+fn random_pattern(edit rng: Rng, start: Str, end: Str) -> Pattern {
+  is_anchored = rng.below(3) == 0
+  var written = "", texts: List<Text> = [""]
+  for _ in 0..rng.below(3) + if is_anchored { 0 } else { 1 } {
+    size = 1 + rng.below(2)
+    listed = word(edit rng, alphabet, size)
+    is_negated = rng.below(3) == 0
+    written.add(if is_negated { "[^{listed}]" } else if size > 1 { "[{listed}]" } else { listed })
+
+    allowed = alphabet.filter(letter => listed.contains(letter) != is_negated)
+    texts = texts.flat_map(text => allowed.map(letter => text + letter))
+  }
+
+  if not is_anchored { return Pattern { written, texts } }
+  Pattern { written: "{start}{written}{end}", texts: texts.map(text => "{start}{text}{end}") }
+}
+
+fn random_context(edit rng: Rng, start: Str, end: Str) -> List<Pattern> {
+  var patterns = List<Pattern>()
+  for _ in 0..[0, 0, 0, 1, 2, 3][rng.below(6)] {
+    patterns.push(random_pattern(edit rng, start, end))
+  }
+
+  patterns
+}
+
+fn random_row(edit rng: Rng) -> Row {
   var sounds = List<Sound>()
   for _ in 0..=rng.below(3) {
     size = rng.below(3)
@@ -97,41 +113,63 @@ fn random_rule(edit rng: Rng) -> Rule {
   }
 
   size = [1, 1, 1, 1, 2, 2, 3][rng.below(7)]
-  letters = word(edit rng, ["a", "b", "c"], size)
-  Rule { letters, before: pick(edit rng, befores), after: pick(edit rng, afters), sounds }
+  letters = word(edit rng, alphabet, size)
+  before = random_context(edit rng, "^", "")
+  Row { letters, before, after: random_context(edit rng, "", "$"), sounds }
 }
 
-fn random_table(edit rng: Rng) -> List<Rule> {
-  var rules = List<Rule>()
-  for _ in 0..14 {
-    rule = random_rule(edit rng)
-    is_hidden = rules.any(
-      earlier => earlier.letters == rule.letters
-        and (earlier.before == "" or earlier.before == rule.before)
-        and (earlier.after == "" or earlier.after == rule.after)
+fn written(context: [Pattern]) -> Text { context.map(pattern => pattern.written).join(" ") }
+
+fn Row.rule(self) -> Rule {
+  Rule { letters: @letters, before: written(@before), after: written(@after), sounds: @sounds }
+}
+
+fn Row.line(self) -> Text {
+  sounds = @sounds.map(sound => {
+    symbols = if sound.symbols == "" { "-" } else { sound.symbols }
+    if sound.languages.is_empty() { "{symbols}" } else { "{symbols} ({sound.languages.join(" ")})" }
+  })
+
+  "{@letters} | {written(@before)} | {written(@after)} | {sounds.join(", ")}"
+}
+
+fn covers(earlier: [Pattern], later: [Pattern]) -> Bool {
+  earlier.is_empty() or (not later.is_empty() and later.all(pattern => earlier.has(pattern)))
+}
+
+fn random_table(edit rng: Rng) -> List<Row> {
+  var rows = List<Row>()
+  for _ in 0..18 {
+    row = random_row(edit rng)
+    is_hidden = rows.any(
+      earlier => earlier.letters == row.letters
+        and covers(earlier.before, row.before)
+        and covers(earlier.after, row.after)
     )
 
     if is_hidden {
-      expect Rules.new(rules + [rule]) fails InvalidRule { problem: :never_used, .. }
+      refused = InvalidRule { row: rows.size + 1, problem: :never_used }
+      expect Rules.new((rows + [row]).map(each_row => each_row.rule())) fails refused
     } else {
-      rules.push(rule)
+      rows.push(row)
     }
   }
 
-  rules
+  rows
 }
 
 test "the keys are the model's best, and a cut is reported exactly when it has more" (seed: u32) {
   set_time_limit(120s)
   var rng = random.new(seed)
-  table_rows = random_table(edit rng)
-  rules = Rules.new(table_rows)
+  rows = random_table(edit rng)
+  from_list = Rules.new(rows.map(row => row.rule()))
+  from_text = Rules.parse(rows.map(row => row.line()).join("\n"))
   for size in 1..=8 {
-    name = word(edit rng, ["a", "b", "c"], size)
-    keys = all_keys(table_rows, name)
+    name = word(edit rng, alphabet, size)
+    keys = all_keys(rows, name)
     for limit in [1, 2, 3, 8, max(keys.size - 1, 1), max(keys.size, 1)] {
       expected = Keys { ranked: copy keys.first_items(limit), is_cut_off: keys.size > limit }
-      expect rules.keys(name, limit) == expected
+      expect from_list.keys(name, limit) == expected and from_text.keys(name, limit) == expected
     }
   }
 }
