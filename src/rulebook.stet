@@ -6,6 +6,7 @@ import ./rule { Problem, Rule, Sound }
 
 // A rule that has been checked, with its letters folded and its contexts parsed.
 data Entry { group: List<Char>, before: Context, after: Context, sounds: List<Sound> }
+  where group.size > 0
 
 pub type Rulebook {
   entries: List<Entry>,
@@ -15,10 +16,10 @@ pub type Rulebook {
   alphabet: Set<Char>,
 }
   claim every _, indexes in @by_initial {
-    every index in indexes { index < @entries.size }
+    (every index in indexes { index < @entries.size }) and is_rising(indexes)
   }
   claim every index, entry in @entries {
-    entry.group.size > 0 and @by_initial.get(entry.group[0]) is some(indexes) and indexes.has(index)
+    @by_initial.get(entry.group[0]) is some(indexes) and indexes.has(index)
   }
 
 // The letters of a name from `start` up to `end`, and the sounds that they might make.
@@ -60,6 +61,8 @@ fn Entry.hides(self, later: Entry) -> Bool {
 }
 
 fn Entry.fits(self, name: [Char], at: Size) -> Bool {
+  claim result == @applies(name, at)
+
   end = at + @group.size
   end <= name.size
     and name[at..end] == @group
@@ -96,6 +99,7 @@ pub fn Rulebook.split(self, name: [Char]) -> List<Step> {
 
 fn Rulebook.step_at(self, name: [Char], at: Size) -> Step {
   require at < name.size
+  claim at < result.end <= name.size
   claim result.start == at and @is_step(name, result)
 
   if @longest_fit(name, at) is some(index) {
@@ -109,26 +113,21 @@ fn Rulebook.step_at(self, name: [Char], at: Size) -> Step {
 // Returns the position of the longest rule that fits, or of the first of several that are as long.
 fn Rulebook.longest_fit(self, name: [Char], at: Size) -> Size? {
   require at < name.size
-  claim if result is some(index) {
-    index < @entries.size and @entries[index].fits(name, at) and every other in @entries {
-      if other.fits(name, at) { other.group.size <= @entries[index].group.size }
-    }
-  } else {
-    every entry in @entries { not entry.fits(name, at) }
-  }
+  claim if result is some(index) { @wins(index, name, at) } else { @has_no_rule(name, at) }
 
   var best: Size? = none, longest = 0
   candidates = @starting_with(name[at])
 
   // Looking only at the rules that start with this letter misses none that fit.
   prove every index, entry in @entries {
-    if entry.fits(name, at) { candidates.has(index) }
+    if entry.applies(name, at) { candidates.has(index) }
   }
 
   for done, index in candidates {
     invariant if best is some(found) {
       found < @entries.size
-        and @entries[found].fits(name, at)
+        and candidates[..done].has(found)
+        and @entries[found].applies(name, at)
         and @entries[found].group.size == longest
     } else {
       longest == 0
@@ -136,7 +135,11 @@ fn Rulebook.longest_fit(self, name: [Char], at: Size) -> Size? {
 
     invariant every tried in candidates[..done] {
       tried < @entries.size
-        and if @entries[tried].fits(name, at) { @entries[tried].group.size <= longest }
+        and if @entries[tried].applies(name, at) {
+          best is some(found)
+            and (@entries[tried].group.size < longest
+              or (@entries[tried].group.size == longest and found <= tried))
+        }
     }
 
     entry = @entries[index]
@@ -160,20 +163,50 @@ spec fn end_of(steps: [Step], count: Int) -> Int {
   if 1 <= count <= steps.size { steps[count - 1].end } else { 0 }
 }
 
-// A step is as long as any rule that fits there, and has the sounds of a fitting rule of its
-// length. If no rule fits, it's one letter.
+// A step has the letters and the sounds of the rule that wins where it starts. If there's none,
+// it's one letter, which stands for itself in every language.
 spec fn Rulebook.is_step(self, name: [Char], step: Step) -> Bool {
   step.start < step.end <= name.size
-    and (every entry in @entries {
-      if entry.fits(name, step.start) { entry.group.size <= step.end - step.start }
-    })
-    and if any entry in @entries { entry.fits(name, step.start) } {
-      any entry in @entries {
-        entry.fits(name, step.start)
+    and if @has_no_rule(name, step.start) {
+      step.end == step.start + 1
+        and step.sounds is [sound]
+        and sound.symbols.char_list() == [name[step.start]]
+        and sound.languages.size == 0
+    } else {
+      any index, entry in @entries {
+        @wins(index, name, step.start)
           and step.end == step.start + entry.group.size
           and step.sounds == entry.sounds
       }
-    } else {
-      step.end == step.start + 1
     }
+}
+
+spec fn Rulebook.has_no_rule(self, name: [Char], at: Int) -> Bool {
+  every entry in @entries { not entry.applies(name, at) }
+}
+
+// The rule at `index` applies, and any other that does is shorter, or is as long and comes later.
+spec fn Rulebook.wins(self, index: Int, name: [Char], at: Int) -> Bool {
+  winner = @entries.get(index) else return false
+  winner.applies(name, at) and every other, entry in @entries {
+    not entry.applies(name, at)
+      or entry.group.size < winner.group.size
+      or (entry.group.size == winner.group.size and index <= other)
+  }
+}
+
+// The name has the rule's letters at `at`, and its contexts describe what's on each side of them.
+spec fn Entry.applies(self, name: [Char], at: Int) -> Bool {
+  end = at + @group.size
+  0 <= at
+    and end <= name.size
+    and name[at..end] == @group
+    and @before.describes_end_of(name[..at])
+    and @after.describes_start_of(name[end..])
+}
+
+spec fn is_rising(indexes: [Size]) -> Bool {
+  every j in 0..indexes.size {
+    every i in 0..j { indexes[i] < indexes[j] }
+  }
 }
