@@ -36,9 +36,19 @@ InvalidRule is Shown {
 
 // Where several rules for the same letters fit, the first of them is used.
 pub fn Rules.new(rules: [Rule]) -> Rules fails InvalidRule {
+  claim if succeeds { result.book.holds(rules) }
+  claim if fails e {
+    1 <= e.row <= rules.size and is_bad(rules[e.row - 1], rules[..e.row - 1])
+  }
+
   var book = Rulebook.new()
   for index, each_rule in rules {
-    book.add(each_rule) catch problem { fail InvalidRule { row: index + 1, problem } }
+    invariant book.holds(rules[..index])
+
+    book.add(each_rule) catch problem {
+      prove is_bad(rules[index], rules[..index])
+      fail InvalidRule { row: index + 1, problem }
+    }
   }
 
   Rules { book }
@@ -47,10 +57,16 @@ pub fn Rules.new(rules: [Rule]) -> Rules fails InvalidRule {
 // Reads a table with a rule on each line, such as "c | | [eiy] | S, C (italian)". README.md has the
 // format.
 pub fn Rules.parse(text: Str) -> Rules fails InvalidRule {
-  var book = Rulebook.new()
+  claim if succeeds { result.book.holds(rules_in(text.lines())) }
+  claim if fails e {
+    1 <= e.row <= text.lines().size and ends_badly(text.lines()[..e.row])
+  }
 
-  // Some editors start a file with a byte order mark.
-  for index, line in text.trim_prefix("\u{feff}").lines() {
+  var book = Rulebook.new()
+  lines = text.lines()
+  for index, line in lines {
+    invariant book.holds(rules_in(lines[..index]))
+
     {
       if rows.parse(line) is some(parsed) { book.add(parsed) }
     } catch problem {
@@ -80,4 +96,24 @@ pub fn Rules.keys(self, name: Str, limit: Limit = default_limit) -> Keys {
   // An empty key would make all blank names match each other.
   if letters.is_empty() { return Keys { ranked: [], is_cut_off: false } }
   ranking.best_keys(@book.split(letters), limit)
+}
+
+// The rules on these lines, in order.
+spec fn rules_in(lines: [Str]) -> [Rule] {
+  line = lines.last() else return []
+  earlier = rules_in(lines[..lines.size - 1])
+  if rows.parse(line) returns some(parsed) { earlier + [parsed] } else { earlier }
+}
+
+// Whether the last of these lines can't be read, or has a bad rule.
+spec fn ends_badly(lines: [Str]) -> Bool {
+  line = lines.last() else return false
+  rows.parse(line) fails _
+    or (rows.parse(line) returns some(parsed) and is_bad(parsed, rules_in(lines[..lines.size - 1])))
+}
+
+// Whether a rule makes no sense, or could never be used after the earlier ones.
+spec fn is_bad(refused: Rule, earlier: [Rule]) -> Bool {
+  not rulebook.is_well_formed(refused)
+    or any book: Rulebook { book.holds(earlier) and book.never_uses(refused) }
 }

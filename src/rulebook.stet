@@ -28,7 +28,13 @@ pub data Step { start: Size, end: Size, sounds: List<Sound> }
 pub fn Rulebook.new() -> Rulebook { Rulebook { entries: [], by_initial: Map(), alphabet: Set() } }
 
 pub fn Rulebook.add(edit self, rule: Rule) fails Problem {
-  claim if succeeds { @entries == old @entries + [compile(rule)] }
+  claim if succeeds {
+    @entries.size == old @entries.size + 1
+      and @entries[..old @entries.size] == old @entries
+      and @entries[old @entries.size].is_from(rule)
+  }
+
+  claim if fails { not is_well_formed(rule) or @never_uses(rule) }
 
   entry = compile(rule)
 
@@ -41,6 +47,8 @@ pub fn Rulebook.add(edit self, rule: Rule) fails Problem {
 }
 
 fn compile(rule: Rule) -> Entry fails Problem {
+  claim if succeeds { result.is_from(rule) } else { not is_well_formed(rule) }
+
   group = letters.fold_strictly(rule.letters) else fail :bad_letters
   if group.is_empty() { fail :bad_letters }
   before = context.parse(rule.before, :before) else fail :bad_before
@@ -57,6 +65,8 @@ fn compile(rule: Rule) -> Entry fails Problem {
 }
 
 fn Entry.hides(self, later: Entry) -> Bool {
+  claim if result { @applies_wherever(later) }
+
   @group == later.group and @before.covers(later.before) and @after.covers(later.after)
 }
 
@@ -150,6 +160,46 @@ fn Rulebook.longest_fit(self, name: [Char], at: Size) -> Size? {
   }
 
   best
+}
+
+// Whether the book has just these rules, in this order.
+pub spec fn Rulebook.holds(self, rules: [Rule]) -> Bool {
+  @entries.size == rules.size and every i, rule in rules { @entries[i].is_from(rule) }
+}
+
+spec fn Entry.is_from(self, rule: Rule) -> Bool {
+  letters.fold_strictly(rule.letters) == @group
+    and context.parse(rule.before, :before) == @before
+    and context.parse(rule.after, :after) == @after
+    and @sounds.size == rule.sounds.size
+    and every i, sound in rule.sounds {
+      @sounds[i].symbols == sound.symbols
+        and @sounds[i].languages.size == sound.languages.size
+        and every j, tag in sound.languages { @sounds[i].languages[j] == unicode.name_key(tag) }
+    }
+}
+
+pub spec fn is_well_formed(rule: Rule) -> Bool {
+  (letters.fold_strictly(rule.letters) is some(group) and group.size > 0)
+    and context.parse(rule.before, :before) is not none
+    and context.parse(rule.after, :after) is not none
+    and rule.sounds.size > 0
+    and every sound in rule.sounds {
+      every tag in sound.languages { not tag.is_blank() }
+    }
+}
+
+// Whether a rule that came after the book's own would lose to one of them in every name.
+pub spec fn Rulebook.never_uses(self, rule: Rule) -> Bool {
+  any later: Entry {
+    later.is_from(rule) and any earlier in @entries { earlier.applies_wherever(later) }
+  }
+}
+
+spec fn Entry.applies_wherever(self, later: Entry) -> Bool {
+  @group == later.group and every name: List<Char> {
+    every at in 0..name.size { @applies(name, at) or not later.applies(name, at) }
+  }
 }
 
 // Whether the steps cover the name from start to end, and each is right for its position.
