@@ -5,6 +5,7 @@
 
 pub module
 
+import ./src/pronunciation
 import ./src/ranking
 import ./src/rows
 import ./src/rule
@@ -84,7 +85,7 @@ pub fn Rules.keys(self, name: Str, limit: Limit = default_limit) -> Keys {
   spec steps = @book.split(@book.letters_of(name))
 
   claim every key in result.ranked { ranking.is_key(steps, key) }
-  claim every key in result.ranked { ranking.has_no_repeats(key.char_list()) }
+  claim every key in result.ranked { pronunciation.has_no_repeats(key.char_list()) }
   claim ranking.are_distinct(result.ranked)
   claim result.ranked.size <= limit
   claim if result.is_cut_off {

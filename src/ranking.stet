@@ -1,4 +1,5 @@
 // Turns the best pronunciations in each language into one ranked set of keys.
+import ./pronunciation { has_no_repeats, is_compatible, key_of, merged, spoken }
 import ./rulebook { Step }
 import ./search { Reading }
 
@@ -65,7 +66,7 @@ fn languages_to_try(steps: [Step]) -> List<Str> {
 
 // Joins the chosen sounds, and merges each run of one sound.
 fn spell(steps: [Step], choices: [Size]) -> List<Char> {
-  claim result == merged(spoken(steps, choices, steps.size))
+  claim result == key_of(steps, choices)
   claim has_no_repeats(result)
 
   var key = List<Char>()
@@ -86,38 +87,12 @@ fn spell(steps: [Step], choices: [Size]) -> List<Char> {
 // Whether a key is one sound from each step, all in one language, with repeats merged.
 pub spec fn is_key(steps: [Step], key: Str) -> Bool {
   any choices: List<Size> {
-    is_compatible(steps, choices) and key.char_list() == merged(spoken(steps, choices, steps.size))
+    is_compatible(steps, choices) and key.char_list() == key_of(steps, choices)
   }
 }
 
 pub spec fn has_another_key(steps: [Step], keys: [Text]) -> Bool {
   any key: Text { is_key(steps, key) and not keys.has(key) }
-}
-
-spec fn is_compatible(steps: [Step], choices: [Size]) -> Bool {
-  any language: Text { search.is_in_language(steps, choices, language) }
-}
-
-// The chosen sounds of the first `count` steps.
-spec fn spoken(steps: [Step], choices: [Size], count: Int) -> [Char] {
-  if count <= 0 { return [] }
-  step = steps.get(count - 1) else return []
-  choice = choices.get(count - 1) else return []
-  sound = step.sounds.get(choice) else return []
-  spoken(steps, choices, count - 1) + sound.symbols.char_list()
-}
-
-// Leaves out each sound that's the same as the one before it.
-spec fn merged(symbols: [Char]) -> [Char] {
-  claim has_no_repeats(result) and result.last() == symbols.last()
-
-  last = symbols.last() else return []
-  earlier = symbols[..symbols.size - 1]
-  if earlier.last() == last { merged(earlier) } else { merged(earlier) + [last] }
-}
-
-pub spec fn has_no_repeats(symbols: [Char]) -> Bool {
-  every i in 1..symbols.size { symbols[i - 1] != symbols[i] }
 }
 
 pub spec fn are_distinct(keys: [Text]) -> Bool {

@@ -4,6 +4,7 @@
 // step, but only those that can't matter. Two branches that end in the same sound gain the same
 // sounds from whatever follows, so they stay distinct and keep their order. If more than `limit`
 // such branches are ahead of one, it can neither give a key nor be needed to show a cut.
+import ./pronunciation { allows, is_in_language }
 import ./rule { Sound }
 import ./rulebook { Step }
 
@@ -122,16 +123,4 @@ pub fn Reading.is_better_than(self, other: Reading) -> Bool {
   }
 
   false
-}
-
-// Whether each step has a chosen sound, and none of those is tagged only for other languages.
-pub spec fn is_in_language(steps: [Step], choices: [Size], language: Str) -> Bool {
-  choices.size == steps.size
-    and every i, step in steps { allows(step.sounds, choices[i], language) }
-}
-
-spec fn allows(sounds: [Sound], choice: Size, language: Str) -> Bool {
-  choice < sounds.size
-    and (sounds[choice].languages.size == 0
-      or any tag in sounds[choice].languages { tag == language })
 }

@@ -1,0 +1,126 @@
+// The terms that the claims about keys are made in, and some facts about them. None of this runs.
+//
+// A pronunciation is a list of choices: for each step, the position of one of its sounds.
+import ./rule { Sound }
+import ./rulebook { Step }
+
+// Whether one language has all of the chosen sounds.
+pub spec fn is_compatible(steps: [Step], choices: [Size]) -> Bool {
+  any language: Text { is_in_language(steps, choices, language) }
+}
+
+// Whether each step has a chosen sound, and none of those is tagged only for other languages.
+pub spec fn is_in_language(steps: [Step], choices: [Size], language: Str) -> Bool {
+  choices.size == steps.size
+    and every i, step in steps { allows(step.sounds, choices[i], language) }
+}
+
+pub spec fn allows(sounds: [Sound], choice: Size, language: Str) -> Bool {
+  choice < sounds.size
+    and (sounds[choice].languages.size == 0
+      or any tag in sounds[choice].languages { tag == language })
+}
+
+// A pronunciation's key is its sounds, with repeats merged.
+pub spec fn key_of(steps: [Step], choices: [Size]) -> [Char] {
+  merged(spoken(steps, choices, steps.size))
+}
+
+// The chosen sounds of the first `count` steps.
+pub spec fn spoken(steps: [Step], choices: [Size], count: Int) -> [Char] {
+  if count <= 0 { return [] }
+  step = steps.get(count - 1) else return []
+  choice = choices.get(count - 1) else return []
+  sound = step.sounds.get(choice) else return []
+  spoken(steps, choices, count - 1) + sound.symbols.char_list()
+}
+
+// Leaves out each sound that's the same as the one before it.
+pub spec fn merged(symbols: [Char]) -> [Char] {
+  claim has_no_repeats(result) and result.last() == symbols.last()
+
+  last = symbols.last() else return []
+  earlier = symbols[..symbols.size - 1]
+  if earlier.last() == last { merged(earlier) } else { merged(earlier) + [last] }
+}
+
+pub spec fn has_no_repeats(symbols: [Char]) -> Bool {
+  every i in 1..symbols.size { symbols[i - 1] != symbols[i] }
+}
+
+// The better pronunciation has the lower sum. In a tie, it has the likelier sound at the last step
+// where they differ.
+pub spec fn is_better(a: [Size], b: [Size]) -> Bool {
+  opaque
+  a.sum() < b.sum() or (a.sum() == b.sum() and ends_likelier(a, b))
+}
+
+pub spec fn ends_likelier(a: [Size], b: [Size]) -> Bool {
+  last_of_a = a.last() else return false
+  last_of_b = b.last() else return false
+  if last_of_a != last_of_b { return last_of_a < last_of_b }
+  ends_likelier(a[..a.size - 1], b[..b.size - 1])
+}
+
+pub spec fn is_as_good(a: [Size], b: [Size]) -> Bool { a == b or is_better(a, b) }
+
+pub proof fn better_is_transitive(a: [Size], b: [Size], c: [Size]) {
+  require is_better(a, b), is_better(b, c)
+
+  about is_better(a, b), is_better(b, c)
+  claim is_better(a, c)
+
+  likelier_is_transitive(a, b, c)
+}
+
+proof fn likelier_is_transitive(a: [Size], b: [Size], c: [Size]) {
+  claim if ends_likelier(a, b) and ends_likelier(b, c) { ends_likelier(a, c) }
+
+  if a.size > 0 and b.size > 0 and c.size > 0 {
+    likelier_is_transitive(a[..a.size - 1], b[..b.size - 1], c[..c.size - 1])
+  }
+}
+
+// Of two different pronunciations of a name, just one is the better.
+pub proof fn one_is_better(a: [Size], b: [Size]) {
+  require a.size == b.size
+  claim if a == b { not is_better(a, b) } else { is_better(a, b) != is_better(b, a) }
+
+  one_is_likelier(a, b)
+}
+
+proof fn one_is_likelier(a: [Size], b: [Size]) {
+  require a.size == b.size
+  claim if a == b { not ends_likelier(a, b) } else { ends_likelier(a, b) != ends_likelier(b, a) }
+
+  if a.size > 0 { one_is_likelier(a[..a.size - 1], b[..b.size - 1]) }
+}
+
+// Making the same choice next doesn't change which is better.
+pub proof fn stays_better(a: [Size], b: [Size], choice: Size) {
+  claim is_better(a + [choice], b + [choice]) == is_better(a, b)
+}
+
+// Merging the start of a key early changes nothing.
+pub proof fn merges_in_parts(start: [Char], rest: [Char]) {
+  claim merged(merged(start) + rest) == merged(start + rest)
+
+  if rest.size > 0 {
+    merges_in_parts(start, rest[..rest.size - 1])
+  } else {
+    merges_nothing(merged(start))
+  }
+}
+
+pub proof fn merges_nothing(key: [Char]) {
+  require has_no_repeats(key)
+  claim merged(key) == key
+}
+
+// Two keys that end in the same sound gain the same sounds from whatever follows.
+pub proof fn stay_distinct(a: [Char], b: [Char], rest: [Char]) {
+  require merged(a) != merged(b), a.last() == b.last()
+  claim merged(a + rest) != merged(b + rest)
+
+  if rest.size > 0 { stay_distinct(a, b, rest[..rest.size - 1]) }
+}
