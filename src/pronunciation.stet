@@ -101,6 +101,11 @@ pub proof fn stays_better(a: [Size], b: [Size], choice: Size) {
   claim is_better(a + [choice], b + [choice]) == is_better(a, b)
 }
 
+pub proof fn ignores_later_choices(steps: [Step], choices: [Size], later: [Size], count: Int) {
+  require count <= choices.size
+  claim spoken(steps, choices + later, count) == spoken(steps, choices, count)
+}
+
 // Merging the start of a key early changes nothing.
 pub proof fn merges_in_parts(start: [Char], rest: [Char]) {
   claim merged(merged(start) + rest) == merged(start + rest)

@@ -4,7 +4,10 @@
 // step, but only those that can't matter. Two branches that end in the same sound gain the same
 // sounds from whatever follows, so they stay distinct and keep their order. If more than `limit`
 // such branches are ahead of one, it can neither give a key nor be needed to show a cut.
-import ./pronunciation { allows, is_in_language }
+import ./pronunciation {
+  allows, has_no_repeats, is_in_language, merged, merges_nothing, merges_in_parts, spoken,
+  ignores_later_choices,
+}
 import ./rule { Sound }
 import ./rulebook { Step }
 
@@ -12,46 +15,108 @@ import ./rulebook { Step }
 pub data Reading { choices: List<Size>, cost: Int }
 
 // A pronunciation of the steps so far. It continues the branch at `parent` in the layer before.
-data Branch { prefix: Prefix, cost: Int, parent: Size, choice: Size }
+data Branch {
+  prefix: Prefix,
+  cost: Int,
+  parent: Size,
+  choice: Size,
+  choices: ProofOnly<List<Size>>,
+}
 
 // The start of a key. Equal ones have the same id, so even long ones are quick to copy and compare.
-data Prefix { id: Size, last: Char? }
+data Prefix { id: Size, last: Char?, key: ProofOnly<List<Char>> }
 
-// The id of each prefix, by the id of the one that's a sound shorter, and that sound.
-type Prefixes { ids: Map<(Size, Char), Size> }
+type Prefixes {
+  // The id of each prefix, by the id of the one that's a sound shorter, and that sound.
+  ids: Map<(Size, Char), Size> = Map(),
+  // The key that each id stands for.
+  keys: ProofOnly<List<List<Char>>> = proof_only([[]]),
+}
+  claim @keys.size == @ids.size + 1 and @keys[0].size == 0
+  claim every (shorter, symbol), id in @ids {
+    shorter < @keys.size and id < @keys.size and @keys[id] == @keys[shorter] + [symbol]
+  }
+  claim every id in 1..@keys.size {
+    any _, found in @ids { found == id }
+  }
+  claim every j in 0..@keys.size {
+    every i in 0..j { @keys[i] != @keys[j] }
+  }
 
-const silence = Prefix { id: 0, last: none }
+fn silence() -> Prefix { Prefix { id: 0, last: none, key: proof_only([]) } }
 
 fn Prefixes.extended(edit self, start: Prefix, symbols: Str) -> Prefix {
+  proved require @knows(start)
+  claim @knows(result) and result.key == merged(start.key + symbols.char_list())
+  claim (old @keys).is_prefix_of(@keys)
+
   var prefix = start
+  spec var done: [Char] = []
+  proof merges_nothing(start.key)
   for symbol in symbols.chars {
-    if prefix.last == symbol { continue }
-    unused_id = @ids.size + 1
-    prefix = Prefix { id: @ids.get_or_insert((prefix.id, symbol), unused_id), last: symbol }
+    invariant done + _rest.chars.remaining() == symbols.char_list()
+    invariant @knows(prefix) and prefix.key == merged(start.key + done)
+    invariant (old @keys).is_prefix_of(@keys)
+
+    spec done = done + [symbol]
+    if prefix.last != symbol { prefix = @followed_by(prefix, symbol) }
   }
 
   prefix
 }
 
+fn Prefixes.followed_by(edit self, prefix: Prefix, symbol: Char) -> Prefix {
+  proved require @knows(prefix) and prefix.last != symbol
+  claim @knows(result) and result.key == prefix.key + [symbol]
+  claim (old @keys).is_prefix_of(@keys)
+
+  unused_id = @ids.size + 1
+  id = @ids.get_or_insert((prefix.id, symbol), unused_id)
+  spec key = prefix.key + [symbol]
+  @keys = proof_only(if id == unused_id { @keys + [key] } else { @keys })
+  Prefix { id, last: symbol, key: proof_only(key) }
+}
+
+spec fn Prefixes.knows(self, prefix: Prefix) -> Bool {
+  prefix.id < @keys.size
+    and @keys[prefix.id] == prefix.key
+    and prefix.last == prefix.key.last()
+    and has_no_repeats(prefix.key)
+}
+
 // Returns the best reading of each of the best keys, in order. There's one more than `limit` if
 // the language has that many keys.
 pub fn best_readings(steps: [Step], language: Str, limit: Int) -> List<Reading> {
-  claim every reading in result { is_in_language(steps, reading.choices, language) }
+  claim every reading in result {
+    is_in_language(steps, reading.choices, language) and reading.cost == reading.choices.sum()
+  }
 
-  var prefixes = Prefixes { ids: Map() }
-  var layers: List<List<Branch>> = [[Branch { prefix: silence, cost: 0, parent: 0, choice: 0 }]]
+  var prefixes = Prefixes {}
+  start = Branch { prefix: silence(), cost: 0, parent: 0, choice: 0, choices: proof_only([]) }
+  var layers: List<List<Branch>> = [[start]]
   for at, step in steps {
-    invariant every i in 0..at {
-      every branch in layers[i + 1] { allows(steps[i].sounds, branch.choice, language) }
+    invariant layers.size == at + 1 and are_linked(layers)
+    invariant every branch in layers[at] {
+      prefixes.knows(branch.prefix) and branch.says(steps, at, language)
     }
 
     var branches = branch_out(layers[at], step.sounds, language, edit prefixes)
+    prove every branch in branches { branch.says(steps, at + 1, language) } by {
+      says_one_more(steps, at, language, layers[at][branch.parent], branch)
+    }
+
     keep_best(edit branches, limit)
     layers.push(branches)
   }
 
   var readings = List<Reading>()
   for rank, branch in layers[steps.size] {
+    invariant readings.size == rank
+    invariant every i, reading in readings {
+      reading.choices == layers[steps.size][i].choices
+        and reading.cost == layers[steps.size][i].cost
+    }
+
     if rank > limit { break }
     readings.push(Reading { choices: trace_back(layers, rank), cost: branch.cost })
   }
@@ -67,14 +132,38 @@ fn branch_out(
   language: Str,
   edit prefixes: Prefixes,
 ) -> List<Branch> {
-  claim every branch in result { allows(sounds, branch.choice, language) }
+  proved require every branch in parents { prefixes.knows(branch.prefix) }
+  claim every branch in result {
+    prefixes.knows(branch.prefix)
+      and branch.parent < parents.size
+      and branch.continues(parents[branch.parent], sounds, language)
+  }
 
   var branches = List<Branch>()
   for choice, sound in sounds {
+    invariant every branch in parents { prefixes.knows(branch.prefix) }
+    invariant every branch in branches {
+      prefixes.knows(branch.prefix)
+        and branch.parent < parents.size
+        and branch.continues(parents[branch.parent], sounds, language)
+    }
+
     if not sound.suits(language) { continue }
     for parent, branch in parents {
-      prefix = prefixes.extended(branch.prefix, sound.symbols)
-      branches.push(Branch { prefix, cost: branch.cost + choice, parent, choice })
+      invariant every other in parents { prefixes.knows(other.prefix) }
+      invariant every other in branches {
+        prefixes.knows(other.prefix)
+          and other.parent < parents.size
+          and other.continues(parents[other.parent], sounds, language)
+      }
+
+      branches.push(Branch {
+        prefix: prefixes.extended(branch.prefix, sound.symbols),
+        cost: branch.cost + choice,
+        parent,
+        choice,
+        choices: proof_only(branch.choices + [choice]),
+      })
     }
   }
 
@@ -99,13 +188,14 @@ fn keep_best(edit branches: List<Branch>, limit: Int) {
 
 // Returns the choices that led to the branch at `rank` in the last layer.
 fn trace_back(layers: [List<Branch>], rank: Size) -> List<Size> {
-  claim result.size == layers.size - 1
-  claim every i, choice in result {
-    any branch in layers[i + 1] { branch.choice == choice }
-  }
+  proved require layers.size > 0 and rank < layers[layers.size - 1].size and are_linked(layers)
+  claim result == layers[layers.size - 1][rank].choices
 
   var choices = List<Size>.filled(layers.size - 1, 0), position = rank
   for at in reverse 0..layers.size - 1 {
+    invariant position < layers[at].size and choices.size == layers.size - 1
+    invariant layers[at][position].choices + choices[at..] == layers[layers.size - 1][rank].choices
+
     branch = layers[at + 1][position]
     choices[at] = branch.choice
     position = branch.parent
@@ -123,4 +213,47 @@ pub fn Reading.is_better_than(self, other: Reading) -> Bool {
   }
 
   false
+}
+
+// Whether the branch is a way to say the first `count` steps in the language, with its own cost and
+// key.
+spec fn Branch.says(self, steps: [Step], count: Int, language: Str) -> Bool {
+  @choices.size == count
+    and count <= steps.size
+    and (every i, choice in @choices { allows(steps[i].sounds, choice, language) })
+    and @cost == @choices.sum()
+    and @prefix.key == merged(spoken(steps, @choices, count))
+}
+
+spec fn Branch.continues(self, parent: Branch, sounds: [Sound], language: Str) -> Bool {
+  allows(sounds, @choice, language)
+    and @choices == parent.choices + [@choice]
+    and @cost == parent.cost + @choice
+    and @prefix.key == merged(parent.prefix.key + sounds[@choice].symbols.char_list())
+}
+
+// Whether each branch's choices are its parent's and one more.
+spec fn are_linked(layers: [List<Branch>]) -> Bool {
+  every i, layer in layers {
+    every branch in layer {
+      if i == 0 {
+        branch.choices.size == 0
+      } else {
+        branch.parent < layers[i - 1].size
+          and branch.choices == layers[i - 1][branch.parent].choices + [branch.choice]
+      }
+    }
+  }
+}
+
+proof fn says_one_more(steps: [Step], at: Size, language: Str, parent: Branch, branch: Branch) {
+  require at < steps.size, parent.says(steps, at, language)
+  require branch.continues(parent, steps[at].sounds, language)
+  claim branch.says(steps, at + 1, language)
+
+  ignores_later_choices(steps, parent.choices, [branch.choice], at)
+  merges_in_parts(
+    spoken(steps, parent.choices, at),
+    steps[at].sounds[branch.choice].symbols.char_list(),
+  )
 }
