@@ -5,8 +5,8 @@
 // sounds from whatever follows, so they stay distinct and keep their order. If more than `limit`
 // such branches are ahead of one, it can neither give a key nor be needed to show a cut.
 import ./pronunciation {
-  allows, has_no_repeats, is_in_language, merged, merges_nothing, merges_in_parts, spoken,
-  ignores_later_choices,
+  allows, has_no_repeats, is_in_language, merged, is_better, is_as_good, merges_nothing,
+  merges_in_parts, spoken, ignores_later_choices,
 }
 import ./rule { Sound }
 import ./rulebook { Step }
@@ -96,6 +96,7 @@ pub fn best_readings(steps: [Step], language: Str, limit: Int) -> List<Reading> 
   var layers: List<List<Branch>> = [[start]]
   for at, step in steps {
     invariant layers.size == at + 1 and are_linked(layers)
+    invariant are_ranked(layers[at]) and have_distinct_keys(layers[at])
     invariant every branch in layers[at] {
       prefixes.knows(branch.prefix) and branch.says(steps, at, language)
     }
@@ -105,6 +106,7 @@ pub fn best_readings(steps: [Step], language: Str, limit: Int) -> List<Reading> 
       says_one_more(steps, at, language, layers[at][branch.parent], branch)
     }
 
+    proof ties_are_in_order(layers[at], branches, step.sounds, language)
     keep_best(edit branches, limit)
     layers.push(branches)
   }
@@ -139,8 +141,21 @@ fn branch_out(
       and branch.continues(parents[branch.parent], sounds, language)
   }
 
+  claim every choice in 0..sounds.size {
+    not allows(sounds, choice, language)
+      or every parent in 0..parents.size { has_child(result, parent, choice) }
+  }
+
+  claim are_in_loop_order(result)
+
   var branches = List<Branch>()
   for choice, sound in sounds {
+    invariant are_in_loop_order(branches) and every branch in branches { branch.choice < choice }
+    invariant every done in 0..choice {
+      not allows(sounds, done, language)
+        or every parent in 0..parents.size { has_child(branches, parent, done) }
+    }
+
     invariant every branch in parents { prefixes.knows(branch.prefix) }
     invariant every branch in branches {
       prefixes.knows(branch.prefix)
@@ -150,6 +165,16 @@ fn branch_out(
 
     if not sound.suits(language) { continue }
     for parent, branch in parents {
+      invariant are_in_loop_order(branches) and every other in branches {
+        other.choice < choice or (other.choice == choice and other.parent < parent)
+      }
+
+      invariant every done in 0..choice {
+        not allows(sounds, done, language)
+          or every i in 0..parents.size { has_child(branches, i, done) }
+      }
+
+      invariant every i in 0..parent { has_child(branches, i, choice) }
       invariant every other in parents { prefixes.knows(other.prefix) }
       invariant every other in branches {
         prefixes.knows(other.prefix)
@@ -172,18 +197,47 @@ fn branch_out(
 
 // Ranks the branches, and drops those that repeat a better one or are too far behind.
 fn keep_best(edit branches: List<Branch>, limit: Int) {
+  proved require have_true_ids(branches) and have_ties_in_order(branches)
   claim every branch in branches { (old branches).has(branch) }
+  claim are_ranked(branches) and have_distinct_keys(branches)
+  claim every branch in old branches { cover(branches, branch.choices, branch.prefix.key, limit) }
 
   if branches.size <= 1 { return }
   branches.sort_by(branch => branch.cost)
+  prove are_ranked(branches)
+  branches = needed(branches, limit)
+}
 
-  var seen = Set<Size>(), kept_ending_in = Map<Char?, Int>()
-  branches.retain(branch => {
-    edit ahead = kept_ending_in.get_or_insert(branch.prefix.last, 0)
-    if ahead > limit or not seen.add(branch.prefix.id) { return false }
-    ahead += 1
-    true
-  })
+fn needed(ranked: [Branch], limit: Int) -> List<Branch> {
+  proved require have_true_ids(ranked) and are_ranked(ranked)
+  claim every branch in result { ranked.has(branch) }
+  claim are_ranked(result) and have_distinct_keys(result)
+  claim every branch in ranked { cover(result, branch.choices, branch.prefix.key, limit) }
+
+  var kept = List<Branch>(), seen = Set<Size>(), kept_ending_in = Map<Char?, Int>()
+  for done, branch in ranked {
+    invariant every other in kept { ranked[..done].has(other) }
+    invariant are_ranked(kept) and have_distinct_keys(kept)
+    invariant every other in kept { seen.has(other.prefix.id) }
+    invariant every id in seen {
+      any other in kept { other.prefix.id == id }
+    }
+
+    invariant every last: Char? {
+      (kept_ending_in.get(last) else 0) == kept.count(other => other.prefix.last == last)
+    }
+
+    invariant every other in ranked[..done] { cover(kept, other.choices, other.prefix.key, limit) }
+
+    ahead = kept_ending_in.get(branch.prefix.last) else 0
+    prove every other in kept { is_better(other.choices, branch.choices) }
+    prove ahead == count_ahead(kept, branch.choices, branch.prefix.key)
+    if ahead > limit or not seen.add(branch.prefix.id) { continue }
+    kept_ending_in[branch.prefix.last] = ahead + 1
+    kept.push(branch)
+  }
+
+  kept
 }
 
 // Returns the choices that led to the branch at `rank` in the last layer.
@@ -256,4 +310,69 @@ proof fn says_one_more(steps: [Step], at: Size, language: Str, parent: Branch, b
     spoken(steps, parent.choices, at),
     steps[at].sounds[branch.choice].symbols.char_list(),
   )
+}
+
+spec fn has_child(branches: [Branch], parent: Int, choice: Int) -> Bool {
+  any branch in branches { branch.parent == parent and branch.choice == choice }
+}
+
+spec fn are_in_loop_order(branches: [Branch]) -> Bool {
+  every j, b in branches {
+    every i in 0..j {
+      branches[i].choice < b.choice
+        or (branches[i].choice == b.choice and branches[i].parent < b.parent)
+    }
+  }
+}
+
+spec fn have_true_ids(branches: [Branch]) -> Bool {
+  every a in branches {
+    a.prefix.last == a.prefix.key.last() and every b in branches {
+      (a.prefix.id == b.prefix.id) == (a.prefix.key == b.prefix.key)
+    }
+  }
+}
+
+spec fn have_ties_in_order(branches: [Branch]) -> Bool {
+  (every branch in branches { branch.cost == branch.choices.sum() }) and every j, b in branches {
+    every i in 0..j {
+      branches[i].cost != b.cost or is_better(branches[i].choices, b.choices)
+    }
+  }
+}
+
+spec fn are_ranked(branches: [Branch]) -> Bool {
+  every j, b in branches {
+    every i in 0..j { is_better(branches[i].choices, b.choices) }
+  }
+}
+
+spec fn have_distinct_keys(branches: [Branch]) -> Bool {
+  every j, b in branches {
+    every i in 0..j { branches[i].prefix.key != b.prefix.key }
+  }
+}
+
+// Whether these branches make another one needless: one as good has its key, or too many are ahead.
+spec fn cover(branches: [Branch], choices: [Size], key: [Char], limit: Int) -> Bool {
+  (any branch in branches {
+    branch.prefix.key == key and is_as_good(branch.choices, choices)
+  }) or count_ahead(branches, choices, key) > limit
+}
+
+// How many of the branches are better than these choices, and end in the same sound as their key.
+spec fn count_ahead(branches: [Branch], choices: [Size], key: [Char]) -> Int {
+  branches.count(
+    branch => branch.prefix.key.last() == key.last() and is_better(branch.choices, choices)
+  )
+}
+
+proof fn ties_are_in_order(parents: [Branch], branches: [Branch], sounds: [Sound], language: Str) {
+  require are_ranked(parents), are_in_loop_order(branches)
+  require every parent in parents { parent.cost == parent.choices.sum() }
+  require every branch in branches {
+    branch.parent < parents.size and branch.continues(parents[branch.parent], sounds, language)
+  }
+
+  claim have_ties_in_order(branches)
 }
