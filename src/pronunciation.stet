@@ -48,6 +48,10 @@ pub spec fn has_no_repeats(symbols: [Char]) -> Bool {
   every i in 1..symbols.size { symbols[i - 1] != symbols[i] }
 }
 
+pub spec fn is_among(key: [Char], keys: [Text]) -> Bool {
+  any text in keys { text.char_list() == key }
+}
+
 // The better pronunciation has the lower sum. In a tie, it has the likelier sound at the last step
 // where they differ.
 pub spec fn is_better(a: [Size], b: [Size]) -> Bool {
@@ -128,4 +132,13 @@ pub proof fn stay_distinct(a: [Char], b: [Char], rest: [Char]) {
   claim merged(a + rest) != merged(b + rest)
 
   if rest.size > 0 { stay_distinct(a, b, rest[..rest.size - 1]) }
+}
+
+pub proof fn one_is_new(keys: [List<Char>], known: [Text]) {
+  require keys.size > known.size, keys.all_distinct(key => key)
+  claim any key in keys { not is_among(key, known) }
+
+  if every key in keys { is_among(key, known) } {
+    pigeonhole(keys, key => key, known.map(text => text.chars.remaining()))
+  }
 }

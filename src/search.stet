@@ -4,9 +4,12 @@
 // step, but only those that can't matter. Two branches that end in the same sound gain the same
 // sounds from whatever follows, so they stay distinct and keep their order. If more than `limit`
 // such branches are ahead of one, it can neither give a key nor be needed to show a cut.
+
+part proofs/search
+
 import ./pronunciation {
-  allows, has_no_repeats, is_in_language, merged, is_better, is_as_good, merges_nothing,
-  merges_in_parts, spoken, ignores_later_choices,
+  allows, has_no_repeats, is_in_language, merged, is_better, is_as_good, merges_nothing, is_among,
+  key_of, one_is_new, stays_better, stay_distinct, merges_in_parts, spoken, ignores_later_choices,
 }
 import ./rule { Sound }
 import ./rulebook { Step }
@@ -91,11 +94,30 @@ pub fn best_readings(steps: [Step], language: Str, limit: Int) -> List<Reading> 
     is_in_language(steps, reading.choices, language) and reading.cost == reading.choices.sum()
   }
 
+  // Whichever keys a caller has already, the best way to get another one is here.
+  claim every choices: List<Size> {
+    every known: List<Text> {
+      if is_in_language(steps, choices, language)
+          and known.size <= limit
+          and not is_among(key_of(steps, choices), known) {
+        any reading in result {
+          is_as_good(reading.choices, choices)
+            and not is_among(key_of(steps, reading.choices), known)
+        }
+      }
+    }
+  }
+
   var prefixes = Prefixes {}
   start = Branch { prefix: silence(), cost: 0, parent: 0, choice: 0, choices: proof_only([]) }
   var layers: List<List<Branch>> = [[start]]
   for at, step in steps {
     invariant layers.size == at + 1 and are_linked(layers)
+    invariant layers[0] is [first] and first.says(steps, 0, language)
+    invariant every i in 0..at {
+      follows(layers[i + 1], layers[i], steps[i].sounds, language, limit)
+    }
+
     invariant are_ranked(layers[at]) and have_distinct_keys(layers[at])
     invariant every branch in layers[at] {
       prefixes.knows(branch.prefix) and branch.says(steps, at, language)
@@ -107,13 +129,15 @@ pub fn best_readings(steps: [Step], language: Str, limit: Int) -> List<Reading> 
     }
 
     proof ties_are_in_order(layers[at], branches, step.sounds, language)
+    spec all = branches
     keep_best(edit branches, limit)
+    proof kept_branches_follow(branches, all, layers[at], step.sounds, language, limit)
     layers.push(branches)
   }
 
   var readings = List<Reading>()
   for rank, branch in layers[steps.size] {
-    invariant readings.size == rank
+    invariant readings.size == rank and rank <= max(limit + 1, 0)
     invariant every i, reading in readings {
       reading.choices == layers[steps.size][i].choices
         and reading.cost == layers[steps.size][i].cost
@@ -121,6 +145,22 @@ pub fn best_readings(steps: [Step], language: Str, limit: Int) -> List<Reading> 
 
     if rank > limit { break }
     readings.push(Reading { choices: trace_back(layers, rank), cost: branch.cost })
+  }
+
+  prove every choices: List<Size> {
+    every known: List<Text> {
+      if is_in_language(steps, choices, language)
+          and known.size <= limit
+          and not is_among(key_of(steps, choices), known) {
+        any i in 0..readings.size {
+          is_as_good(layers[steps.size][i].choices, choices)
+            and not is_among(layers[steps.size][i].prefix.key, known)
+        }
+      }
+    }
+  } by {
+    survives(layers, steps, language, limit, choices, steps.size, [], known)
+    is_near_the_front(layers[steps.size], choices, known)
   }
 
   readings
@@ -267,112 +307,4 @@ pub fn Reading.is_better_than(self, other: Reading) -> Bool {
   }
 
   false
-}
-
-// Whether the branch is a way to say the first `count` steps in the language, with its own cost and
-// key.
-spec fn Branch.says(self, steps: [Step], count: Int, language: Str) -> Bool {
-  @choices.size == count
-    and count <= steps.size
-    and (every i, choice in @choices { allows(steps[i].sounds, choice, language) })
-    and @cost == @choices.sum()
-    and @prefix.key == merged(spoken(steps, @choices, count))
-}
-
-spec fn Branch.continues(self, parent: Branch, sounds: [Sound], language: Str) -> Bool {
-  allows(sounds, @choice, language)
-    and @choices == parent.choices + [@choice]
-    and @cost == parent.cost + @choice
-    and @prefix.key == merged(parent.prefix.key + sounds[@choice].symbols.char_list())
-}
-
-// Whether each branch's choices are its parent's and one more.
-spec fn are_linked(layers: [List<Branch>]) -> Bool {
-  every i, layer in layers {
-    every branch in layer {
-      if i == 0 {
-        branch.choices.size == 0
-      } else {
-        branch.parent < layers[i - 1].size
-          and branch.choices == layers[i - 1][branch.parent].choices + [branch.choice]
-      }
-    }
-  }
-}
-
-proof fn says_one_more(steps: [Step], at: Size, language: Str, parent: Branch, branch: Branch) {
-  require at < steps.size, parent.says(steps, at, language)
-  require branch.continues(parent, steps[at].sounds, language)
-  claim branch.says(steps, at + 1, language)
-
-  ignores_later_choices(steps, parent.choices, [branch.choice], at)
-  merges_in_parts(
-    spoken(steps, parent.choices, at),
-    steps[at].sounds[branch.choice].symbols.char_list(),
-  )
-}
-
-spec fn has_child(branches: [Branch], parent: Int, choice: Int) -> Bool {
-  any branch in branches { branch.parent == parent and branch.choice == choice }
-}
-
-spec fn are_in_loop_order(branches: [Branch]) -> Bool {
-  every j, b in branches {
-    every i in 0..j {
-      branches[i].choice < b.choice
-        or (branches[i].choice == b.choice and branches[i].parent < b.parent)
-    }
-  }
-}
-
-spec fn have_true_ids(branches: [Branch]) -> Bool {
-  every a in branches {
-    a.prefix.last == a.prefix.key.last() and every b in branches {
-      (a.prefix.id == b.prefix.id) == (a.prefix.key == b.prefix.key)
-    }
-  }
-}
-
-spec fn have_ties_in_order(branches: [Branch]) -> Bool {
-  (every branch in branches { branch.cost == branch.choices.sum() }) and every j, b in branches {
-    every i in 0..j {
-      branches[i].cost != b.cost or is_better(branches[i].choices, b.choices)
-    }
-  }
-}
-
-spec fn are_ranked(branches: [Branch]) -> Bool {
-  every j, b in branches {
-    every i in 0..j { is_better(branches[i].choices, b.choices) }
-  }
-}
-
-spec fn have_distinct_keys(branches: [Branch]) -> Bool {
-  every j, b in branches {
-    every i in 0..j { branches[i].prefix.key != b.prefix.key }
-  }
-}
-
-// Whether these branches make another one needless: one as good has its key, or too many are ahead.
-spec fn cover(branches: [Branch], choices: [Size], key: [Char], limit: Int) -> Bool {
-  (any branch in branches {
-    branch.prefix.key == key and is_as_good(branch.choices, choices)
-  }) or count_ahead(branches, choices, key) > limit
-}
-
-// How many of the branches are better than these choices, and end in the same sound as their key.
-spec fn count_ahead(branches: [Branch], choices: [Size], key: [Char]) -> Int {
-  branches.count(
-    branch => branch.prefix.key.last() == key.last() and is_better(branch.choices, choices)
-  )
-}
-
-proof fn ties_are_in_order(parents: [Branch], branches: [Branch], sounds: [Sound], language: Str) {
-  require are_ranked(parents), are_in_loop_order(branches)
-  require every parent in parents { parent.cost == parent.choices.sum() }
-  require every branch in branches {
-    branch.parent < parents.size and branch.continues(parents[branch.parent], sounds, language)
-  }
-
-  claim have_ties_in_order(branches)
 }
