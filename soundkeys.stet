@@ -92,6 +92,13 @@ pub fn Rules.keys(self, name: Str, limit: Limit = default_limit) -> Keys {
     result.ranked.size == limit and ranking.has_another_key(steps, result.ranked)
   }
 
+  claim ranking.are_best_first(steps, result.ranked)
+  claim if steps.is_empty() {
+    result.ranked.is_empty() and not result.is_cut_off
+  } else {
+    result.is_cut_off or ranking.has_every_key(steps, result.ranked)
+  }
+
   letters = @book.letters_of(name)
 
   // An empty key would make all blank names match each other.

@@ -1,5 +1,8 @@
 // Turns the best pronunciations in each language into one ranked set of keys.
-import ./pronunciation { has_no_repeats, is_compatible, key_of, merged, spoken }
+import ./pronunciation {
+  has_no_repeats, is_among, is_as_good, is_better, is_compatible, key_of, merged, one_is_better,
+  spoken,
+}
 import ./rulebook { Step }
 import ./search { Reading }
 
@@ -21,8 +24,15 @@ pub fn best_keys(steps: [Step], limit: Limit) -> Keys {
     result.ranked.size == limit and has_another_key(steps, result.ranked)
   }
 
+  claim result.is_cut_off or has_every_key(steps, result.ranked)
+  claim are_best_first(steps, result.ranked)
+
   var ranked = List<Text>(), seen = Set<Text>()
-  for reading in candidates(steps, limit) {
+  readings = candidates(steps, limit)
+  for done, reading in readings {
+    invariant are_best_first(steps, ranked)
+    invariant every key in seen { ranked.has(key) }
+    invariant every earlier in readings[..done] { is_among(key_of(steps, earlier.choices), ranked) }
     invariant ranked.size <= limit and are_distinct(ranked)
     invariant every key in ranked {
       seen.has(key) and is_key(steps, key) and has_no_repeats(key.char_list())
@@ -31,6 +41,7 @@ pub fn best_keys(steps: [Step], limit: Limit) -> Keys {
     key = Text.from_chars(spell(steps, reading.choices))
     if seen.has(key) { continue }
     if ranked.size == limit { return Keys { ranked, is_cut_off: true } }
+    prove is_best_of_the_rest(steps, reading.choices, ranked)
     seen.add(key)
     ranked.push(key)
   }
@@ -42,17 +53,61 @@ pub fn best_keys(steps: [Step], limit: Limit) -> Keys {
 fn candidates(steps: [Step], limit: Limit) -> List<Reading> {
   claim every reading in result { is_compatible(steps, reading.choices) }
 
+  claim every j, reading in result {
+    every i in 0..j { is_as_good(result[i].choices, reading.choices) }
+  }
+
+  claim every choices: List<Size> {
+    every known: List<Text> {
+      if is_compatible(steps, choices)
+          and known.size <= limit
+          and not is_among(key_of(steps, choices), known) {
+        any reading in result {
+          is_as_good(reading.choices, choices)
+            and not is_among(key_of(steps, reading.choices), known)
+        }
+      }
+    }
+  }
+
   var readings = List<Reading>()
-  for language in languages_to_try(steps) {
+  languages = languages_to_try(steps)
+  for done, language in languages {
+    invariant every reading in readings {
+      is_compatible(steps, reading.choices)
+        and reading.choices.size == steps.size
+        and reading.cost == reading.choices.sum()
+    }
+
+    invariant every tried in languages[..done] {
+      search.miss_nothing(readings, steps, tried, limit)
+    }
+
     readings.append(search.best_readings(steps, language, limit))
   }
 
+  prove every a in readings {
+    every b in readings {
+      is_as_good(a.choices, b.choices) != is_better(b.choices, a.choices)
+    }
+  } by {
+    one_is_better(a.choices, b.choices)
+  }
+
   readings.sort_with((a, b) => a.is_better_than(b))
+  prove every tried in languages { search.miss_nothing(readings, steps, tried, limit) }
   readings
 }
 
 // A language that no step mentions could only use the untagged sounds, as all the others can.
 fn languages_to_try(steps: [Step]) -> List<Str> {
+  claim result.size > 0
+  claim every step in steps {
+    every sound in step.sounds {
+      every tag in sound.languages { result.has(tag) }
+    }
+  }
+
   var languages = List<Str>()
   for step in steps {
     for sound in step.sounds {
@@ -88,6 +143,30 @@ fn spell(steps: [Step], choices: [Size]) -> List<Char> {
 pub spec fn is_key(steps: [Step], key: Str) -> Bool {
   any choices: List<Size> {
     is_compatible(steps, choices) and key.char_list() == key_of(steps, choices)
+  }
+}
+
+// Whether each way to say the name in one language has its key here.
+pub spec fn has_every_key(steps: [Step], keys: [Text]) -> Bool {
+  every choices: List<Size> {
+    not is_compatible(steps, choices) or is_among(key_of(steps, choices), keys)
+  }
+}
+
+// Whether each key is that of the best pronunciation that doesn't give an earlier one.
+pub spec fn are_best_first(steps: [Step], keys: [Text]) -> Bool {
+  every i, key in keys {
+    any best: List<Size> {
+      key.char_list() == key_of(steps, best) and is_best_of_the_rest(steps, best, keys[..i])
+    }
+  }
+}
+
+spec fn is_best_of_the_rest(steps: [Step], best: [Size], earlier: [Text]) -> Bool {
+  is_compatible(steps, best) and every other: List<Size> {
+    not is_compatible(steps, other)
+      or is_among(key_of(steps, other), earlier)
+      or is_as_good(best, other)
   }
 }
 

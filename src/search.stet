@@ -8,8 +8,9 @@
 part proofs/search
 
 import ./pronunciation {
-  allows, has_no_repeats, is_in_language, merged, is_better, is_as_good, merges_nothing, is_among,
-  key_of, one_is_new, stays_better, stay_distinct, merges_in_parts, spoken, ignores_later_choices,
+  allows, ends_likelier, has_no_repeats, is_in_language, merged, is_better, is_as_good,
+  merges_nothing, is_among, key_of, one_is_new, stays_better, stay_distinct, merges_in_parts,
+  spoken, ignores_later_choices,
 }
 import ./rule { Sound }
 import ./rulebook { Step }
@@ -94,19 +95,7 @@ pub fn best_readings(steps: [Step], language: Str, limit: Int) -> List<Reading> 
     is_in_language(steps, reading.choices, language) and reading.cost == reading.choices.sum()
   }
 
-  // Whichever keys a caller has already, the best way to get another one is here.
-  claim every choices: List<Size> {
-    every known: List<Text> {
-      if is_in_language(steps, choices, language)
-          and known.size <= limit
-          and not is_among(key_of(steps, choices), known) {
-        any reading in result {
-          is_as_good(reading.choices, choices)
-            and not is_among(key_of(steps, reading.choices), known)
-        }
-      }
-    }
-  }
+  claim miss_nothing(result, steps, language, limit)
 
   var prefixes = Prefixes {}
   start = Branch { prefix: silence(), cost: 0, parent: 0, choice: 0, choices: proof_only([]) }
@@ -301,10 +290,34 @@ fn trace_back(layers: [List<Branch>], rank: Size) -> List<Size> {
 // The cheaper reading is better. In a tie, it's the one with the likelier sound at the last step
 // where they differ, so that the limit cuts off variants of a name's end before those of its start.
 pub fn Reading.is_better_than(self, other: Reading) -> Bool {
+  require @choices.size == other.choices.size
+  claim if @cost == @choices.sum() and other.cost == other.choices.sum() {
+    result == is_better(@choices, other.choices)
+  }
+
   if @cost != other.cost { return @cost < other.cost }
   for at, choice in reverse @choices {
+    invariant ends_likelier(@choices, other.choices)
+      == ends_likelier(@choices[..at], other.choices[..at])
+
     if choice != other.choices[at] { return choice < other.choices[at] }
   }
 
   false
+}
+
+// Whichever keys a caller has already, the best way to get another one is among the readings.
+pub spec fn miss_nothing(readings: [Reading], steps: [Step], language: Str, limit: Int) -> Bool {
+  every choices: List<Size> {
+    every known: List<Text> {
+      if is_in_language(steps, choices, language)
+          and known.size <= limit
+          and not is_among(key_of(steps, choices), known) {
+        any reading in readings {
+          is_as_good(reading.choices, choices)
+            and not is_among(key_of(steps, reading.choices), known)
+        }
+      }
+    }
+  }
 }
