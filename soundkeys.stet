@@ -5,6 +5,9 @@
 
 pub module
 
+// Names and tables may come from strangers.
+must not panic
+
 import ./src/pronunciation
 import ./src/ranking
 import ./src/rows
@@ -37,6 +40,7 @@ InvalidRule is Shown {
 
 // Where several rules for the same letters fit, the first of them is used.
 pub fn Rules.new(rules: [Rule]) -> Rules fails InvalidRule {
+  claim terminates
   claim if succeeds { result.book.holds(rules) }
   claim if fails e {
     1 <= e.row <= rules.size and is_bad(rules[e.row - 1], rules[..e.row - 1])
@@ -58,6 +62,7 @@ pub fn Rules.new(rules: [Rule]) -> Rules fails InvalidRule {
 // Reads a table with a rule on each line, such as "c | | [eiy] | S, C (italian)". README.md has the
 // format.
 pub fn Rules.parse(text: Str) -> Rules fails InvalidRule {
+  claim terminates
   claim if succeeds { result.book.holds(rules_in(text.lines())) }
   claim if fails e {
     1 <= e.row <= text.lines().size and ends_badly(text.lines()[..e.row])
@@ -84,6 +89,7 @@ pub fn Rules.keys(self, name: Str, limit: Limit = default_limit) -> Keys {
   // `split` has its own claim, that these are the longest rules that fit.
   spec steps = @book.split(@book.letters_of(name))
 
+  claim terminates
   claim every key in result.ranked { ranking.is_key(steps, key) }
   claim every key in result.ranked { pronunciation.has_no_repeats(key.char_list()) }
   claim ranking.are_distinct(result.ranked)

@@ -121,6 +121,7 @@ fn languages_to_try(steps: [Step]) -> List<Str> {
 
 // Joins the chosen sounds, and merges each run of one sound.
 fn spell(steps: [Step], choices: [Size]) -> List<Char> {
+  proved require is_compatible(steps, choices)
   claim result == key_of(steps, choices)
   claim has_no_repeats(result)
 

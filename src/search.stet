@@ -15,13 +15,16 @@ import ./pronunciation {
 import ./rule { Sound }
 import ./rulebook { Step }
 
+// This is wide enough that no name or table can overflow it.
+type Cost = i128
+
 // A pronunciation: for each step, the position of the sound that was chosen. The cost is their sum.
-pub data Reading { choices: List<Size>, cost: Int }
+pub data Reading { choices: List<Size>, cost: Cost }
 
 // A pronunciation of the steps so far. It continues the branch at `parent` in the layer before.
 data Branch {
   prefix: Prefix,
-  cost: Int,
+  cost: Cost,
   parent: Size,
   choice: Size,
   choices: ProofOnly<List<Size>>,
@@ -102,6 +105,7 @@ pub fn best_readings(steps: [Step], language: Str, limit: Int) -> List<Reading> 
   var layers: List<List<Branch>> = [[start]]
   for at, step in steps {
     invariant layers.size == at + 1 and are_linked(layers)
+    invariant every branch in layers[at] { 0 <= branch.cost <= at << 56 }
     invariant layers[0] is [first] and first.says(steps, 0, language)
     invariant every i in 0..at {
       follows(layers[i + 1], layers[i], steps[i].sounds, language, limit)
@@ -164,6 +168,7 @@ fn branch_out(
   edit prefixes: Prefixes,
 ) -> List<Branch> {
   proved require every branch in parents { prefixes.knows(branch.prefix) }
+  proved require every branch in parents { branch.cost <= 1 << 112 }
   claim every branch in result {
     prefixes.knows(branch.prefix)
       and branch.parent < parents.size
@@ -193,6 +198,7 @@ fn branch_out(
     }
 
     if not sound.suits(language) { continue }
+    branches.reserve(parents.size)
     for parent, branch in parents {
       invariant are_in_loop_order(branches) and every other in branches {
         other.choice < choice or (other.choice == choice and other.parent < parent)
@@ -244,6 +250,7 @@ fn needed(ranked: [Branch], limit: Int) -> List<Branch> {
   claim every branch in ranked { cover(result, branch.choices, branch.prefix.key, limit) }
 
   var kept = List<Branch>(), seen = Set<Size>(), kept_ending_in = Map<Char?, Int>()
+  kept.reserve(ranked.size)
   for done, branch in ranked {
     invariant every other in kept { ranked[..done].has(other) }
     invariant are_ranked(kept) and have_distinct_keys(kept)
@@ -258,11 +265,11 @@ fn needed(ranked: [Branch], limit: Int) -> List<Branch> {
 
     invariant every other in ranked[..done] { cover(kept, other.choices, other.prefix.key, limit) }
 
-    ahead = kept_ending_in.get(branch.prefix.last) else 0
+    edit ahead = kept_ending_in.get_or_insert(branch.prefix.last, 0)
     prove every other in kept { is_better(other.choices, branch.choices) }
     prove ahead == count_ahead(kept, branch.choices, branch.prefix.key)
     if ahead > limit or not seen.add(branch.prefix.id) { continue }
-    kept_ending_in[branch.prefix.last] = ahead + 1
+    ahead += 1
     kept.push(branch)
   }
 
