@@ -8,6 +8,7 @@ pub module
 // Names and tables may come from strangers.
 must not panic
 
+import ./src/letters
 import ./src/pronunciation
 import ./src/ranking
 import ./src/rows
@@ -105,11 +106,29 @@ pub fn Rules.keys(self, name: Str, limit: Limit = default_limit) -> Keys {
     result.is_cut_off or ranking.has_every_key(steps, result.ranked)
   }
 
-  letters = @book.letters_of(name)
+  spelling = @book.letters_of(name)
 
   // An empty key would make all blank names match each other.
-  if letters.is_empty() { return Keys { ranked: [], is_cut_off: false } }
-  ranking.best_keys(@book.split(letters), limit)
+  if spelling.is_empty() { return Keys { ranked: [], is_cut_off: false } }
+  ranking.best_keys(@book.split(spelling), limit)
+}
+
+// Names have the same keys if their letters, accents and digits differ only in case.
+pub proof fn capitals_are_ignored(rules: Rules, a: Str, b: Str, limit: Limit) {
+  require letters.essence(a) == letters.essence(b)
+  claim if rules.keys(a, limit) returns of_a and rules.keys(b, limit) returns of_b { of_a == of_b }
+
+  letters.only_essence_counts(a, b)
+}
+
+// Names have the same keys if they differ only in punctuation, symbols and spaces.
+pub proof fn punctuation_is_ignored(rules: Rules, a: Str, b: Str, limit: Limit) {
+  require letters.unpunctuated(a.char_list()) == letters.unpunctuated(b.char_list())
+  claim if rules.keys(a, limit) returns of_a and rules.keys(b, limit) returns of_b { of_a == of_b }
+
+  letters.punctuation_is_not_spelling(a.char_list())
+  letters.punctuation_is_not_spelling(b.char_list())
+  capitals_are_ignored(rules, a, b, limit)
 }
 
 // The rules on these lines, in order.

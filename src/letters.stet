@@ -6,7 +6,8 @@ const dot_above: Char = '\u{307}'
 
 // Returns the letters and digits of a text in lower case, with each accent joined to its letter.
 pub fn fold(text: Str) -> List<Char> {
-  if text.is_ascii() { fold_ascii(text) } else { fold_unicode(text) }
+  stripped = if text.is_ascii() { strip_ascii(text) } else { strip_unicode(text) }
+  if stripped.is_ascii() { stripped.char_list() } else { normalize(stripped) }
 }
 
 // Like `fold`, but returns none if it would drop anything. A rule for "o'" can never match, and
@@ -15,21 +16,32 @@ pub fn fold_strictly(text: Str) -> List<Char>? {
   if text.char_list().all(is_spelling) { fold(text) } else { none }
 }
 
-fn fold_ascii(text: Str) -> List<Char> {
-  var letters = List<Char>()
-  for byte in text.bytes {
-    if byte.is_letter() or byte.is_digit() { letters.push(Char(byte.lower_ascii())) }
+fn strip_ascii(text: Str) -> Text {
+  proved require text.is_ascii()
+  claim result == essence(text)
+
+  var stripped = ""
+  for at, byte in text.bytes {
+    invariant stripped
+      == text.bytes[..at].filter(b => b.is_letter() or b.is_digit()).map(b => b.lower_ascii())
+
+    if byte.is_letter() or byte.is_digit() { stripped.push(byte.lower_ascii()) }
   }
 
-  letters
+  proof essence_of_ascii(text)
+  stripped
 }
 
-fn fold_unicode(text: Str) -> List<Char> {
-  // Punctuation goes first, or decomposing would turn the ´ of O´Brien into an accent on the O.
-  bare = Text.from_chars(text.char_list().filter(is_spelling))
+// Punctuation goes first, or decomposing would turn the ´ of O´Brien into an accent on the O.
+fn strip_unicode(text: Str) -> Text {
+  claim result == essence(text)
 
+  unicode.fold_full(Text.from_chars(text.char_list().filter(is_spelling)))
+}
+
+fn normalize(stripped: Str) -> List<Char> {
   // Decomposing can uncover more capitals and punctuation, as it does in ᴬ and ŀ.
-  decomposed = unicode.fold_full(unicode.nfkd(unicode.fold_full(bare)))
+  decomposed = unicode.fold_full(unicode.nfkd(stripped))
   var letters = List<Char>()
   for c in decomposed.chars {
     // Turkish pairs I with ı, and İ with i, so all four have to be one letter.
@@ -42,10 +54,15 @@ fn fold_unicode(text: Str) -> List<Char> {
 
 // Whether a character is a letter, an accent or a digit, and not punctuation, a space or a symbol.
 fn is_spelling(c: Char) -> Bool {
+  claim if is_punctuation(c) { not result }
+
   if is_apostrophe(c) or unicode.is_default_ignorable(c) { return false }
-  unicode.is_letter(c)
-    or is_mark(c)
-    or unicode.category(c) is :decimal_number | :letter_number | :other_number
+  match unicode.category(c) {
+    :uppercase_letter | :lowercase_letter | :titlecase_letter => true
+    :modifier_letter | :other_letter => true
+    :decimal_number | :letter_number | :other_number => true
+    else => is_mark(c)
+  }
 }
 
 // Unicode files these apostrophes and primes under letters. One is the ʻokina of Kaʻuhane.
@@ -95,4 +112,66 @@ table plain_spelling(letter: Char) -> Str? {
   'ŧ'        => "t"
   'þ'        => "th"
   else       => none
+}
+
+// A text's letters, accents and digits, after Unicode's case folding.
+pub spec fn essence(text: Str) -> [u8] {
+  unicode.fold_full_spec(text.chars.remaining().filter(is_spelling).map(c => Int(c)))
+}
+
+pub spec fn unpunctuated(chars: [Char]) -> [Char] { chars.filter(c => not is_punctuation(c)) }
+
+// Whether Unicode calls a character punctuation, a symbol, a space or a control character.
+spec fn is_punctuation(c: Char) -> Bool {
+  match unicode.category(c) {
+    :connector_punctuation | :dash_punctuation | :open_punctuation | :close_punctuation => true
+    :initial_punctuation | :final_punctuation | :other_punctuation => true
+    :math_symbol | :currency_symbol | :modifier_symbol | :other_symbol => true
+    :space_separator | :line_separator | :paragraph_separator | :control => true
+    else => false
+  }
+}
+
+pub proof fn punctuation_is_not_spelling(chars: [Char]) {
+  claim unpunctuated(chars).filter(is_spelling) == chars.filter(is_spelling)
+}
+
+pub proof fn only_essence_counts(a: Str, b: Str) {
+  require essence(a) == essence(b)
+  claim fold(a) == fold(b)
+}
+
+// The build tries each ASCII character, which is easier than a proof about Unicode's tables.
+const ascii_agrees: Bool = does_ascii_agree()
+
+fn does_ascii_agree() -> Bool {
+  every b in 0..128 {
+    is_spelling(Char(u8(b))) == (u8(b).is_letter() or u8(b).is_digit())
+  }
+}
+
+proof fn essence_of_ascii(text: Str) {
+  require text.is_ascii()
+  claim essence(text)
+    == text.bytes.filter(b => b.is_letter() or b.is_digit()).map(b => b.lower_ascii())
+
+  prove ascii_agrees
+  prove ascii_agrees == does_ascii_agree()
+  prove text.char_list().size == text.size and every i, c in text.char_list() { Int(c) == text[i] }
+
+  folds_ascii(text.chars.remaining(), text.bytes)
+}
+
+proof fn folds_ascii(chars: [Char], bytes: [u8]) {
+  require chars.size == bytes.size,
+    every i, c in chars {
+      Int(c) == bytes[i]
+        and bytes[i] < 128
+        and is_spelling(c) == (bytes[i].is_letter() or bytes[i].is_digit())
+    }
+
+  claim unicode.fold_full_spec(chars.filter(is_spelling).map(c => Int(c)))
+    == bytes.filter(b => b.is_letter() or b.is_digit()).map(b => b.lower_ascii())
+
+  if chars.size > 0 { folds_ascii(chars[1..], bytes[1..]) }
 }

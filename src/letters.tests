@@ -49,5 +49,5 @@ test "capitals and punctuation don't matter in any text" (left: Text, right: Tex
 
 test "the shortcut for ASCII changes nothing" (bytes: List<Ascii>) {
   text = Text.of(bytes)
-  expect fold_ascii(text) == fold_unicode(text)
+  expect fold(text) == normalize(strip_unicode(text))
 }
