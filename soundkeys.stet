@@ -106,6 +106,13 @@ pub fn Rules.keys(self, name: Str, limit: Limit = default_limit) -> Keys {
     result.is_cut_off or ranking.has_every_key(steps, result.ranked)
   }
 
+  // If one language can say every rule, no name with a letter in it is left without a key.
+  claim every language: Text {
+    steps.is_empty() or not @book.speaks(language) or not result.ranked.is_empty()
+  } by {
+    if @book.speaks(language) { pronunciation.can_be_said(steps, language) }
+  }
+
   spelling = @book.letters_of(name)
 
   // An empty key would make all blank names match each other.
@@ -129,6 +136,19 @@ pub proof fn punctuation_is_ignored(rules: Rules, a: Str, b: Str, limit: Limit) 
   letters.punctuation_is_not_spelling(a.char_list())
   letters.punctuation_is_not_spelling(b.char_list())
   capitals_are_ignored(rules, a, b, limit)
+}
+
+// The build tries each of the English rules.
+const is_english_spoken: Bool = english.book.speaks("english")
+
+pub proof fn english_gives_a_key(name: Str, limit: Limit) {
+  claim if english.book.letters_of(name) returns spelling
+      and english.keys(name, limit) returns keys {
+    keys.ranked.is_empty() == spelling.is_empty()
+  }
+
+  prove is_english_spoken
+  prove is_english_spoken == english.book.speaks("english")
 }
 
 // The rules on these lines, in order.

@@ -142,3 +142,15 @@ pub proof fn one_is_new(keys: [List<Char>], known: [Text]) {
     pigeonhole(keys, key => key, known.map(text => text.chars.remaining()))
   }
 }
+
+pub proof fn can_be_said(steps: [Step], language: Str) {
+  require steps.size <= 1 << 48
+  require every step in steps {
+    any sound in step.sounds { sound.suits(language) }
+  }
+
+  claim any choices: List<Size> { is_in_language(steps, choices, language) }
+
+  choices = steps.map(step => step.sounds.find_where(sound => sound.suits(language)) else 0)
+  prove is_in_language(steps, choices, language)
+}

@@ -84,6 +84,11 @@ fn Rulebook.starting_with(self, letter: Char) -> [Size] {
   if @by_initial.get(letter) is some(indexes) { indexes[..] } else { [] }
 }
 
+// Whether every rule has a sound that suits the language.
+pub fn Rulebook.speaks(self, language: Str) -> Bool {
+  @entries.all(entry => entry.sounds.any(sound => sound.suits(language)))
+}
+
 // Returns the letters of a name, as these rules see them.
 pub fn Rulebook.letters_of(self, name: Str) -> List<Char> {
   letters.simplify(letters.fold(name), @alphabet)
@@ -93,6 +98,11 @@ pub fn Rulebook.letters_of(self, name: Str) -> List<Char> {
 // an alphabet that the table doesn't cover still get keys, and don't all get the same one.
 pub fn Rulebook.split(self, name: [Char]) -> List<Step> {
   claim @is_split(name, result)
+  claim every language: Text {
+    not @speaks(language) or every step in result {
+      any sound in step.sounds { sound.suits(language) }
+    }
+  }
 
   var steps = List<Step>(), at: Size = 0
   while at < name.size {

@@ -32,6 +32,28 @@ test "digits and numerals of every kind count" {
   expect read_as("7 \u{667} \u{3007} \u{bf0}") == "7\u{667}\u{3007}\u{bf0}"
 }
 
+// Unicode files these under letters too, but each is an apostrophe, an accent or invisible.
+fn is_only_called_a_letter(code: Int) -> Bool {
+  match code {
+    0x2b9..=0x2df | 0x2ee | 0x374 | 0x7f4 | 0x7f5 | 0xa78b | 0xa78c | 0x10781 | 0x10782 => true
+    0xfc5e..=0xfc63 | 0xff9e | 0xff9f => true
+    0xfe70..=0xfe7e => code % 2 == 0
+    0x115f | 0x1160 | 0x3164 | 0xffa0 => true
+    else => false
+  }
+}
+
+test "every other letter and digit in Unicode gets an English key" {
+  set_time_limit(120s)
+  for code in 0..=0x10ffff {
+    c = Char.of(u32(code)) else continue
+    if not (unicode.is_letter(c) or unicode.is_digit(c)) { continue }
+
+    has_key = english.keys("{c}", 1).ranked is [key] and key != ""
+    expect (code, has_key) == (code, not is_only_called_a_letter(code))
+  }
+}
+
 test "a letter keeps its accent if the table names it anywhere" {
   row = each("xü | | | X", "x | ü | | X", "x | | ü | X", "x | [aü] | | X", "x | | a [^ü] | X")
   expect Rules.parse(row).keys("Müllér").ranked == ["müler"]
