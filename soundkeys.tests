@@ -48,6 +48,11 @@ test "languages have to be shared by all of a key's sounds, and not just by each
   expect rules.keys("abc") == Keys { ranked: [], is_cut_off: false }
 }
 
+test "capitals don't matter in a language tag, in any alphabet" {
+  rules = Rules.parse("a | | | A (ČESKY)\nb | | | B (česky)")
+  expect rules.keys("ab").ranked == ["AB"]
+}
+
 test "the limit is 8 unless the caller gives one" {
   rules = Rules.parse("a | | | A, B, C, D, E, F, G, H\nb | | | A, B, C, D, E, F, G, H, I")
   expect rules.keys("a").ranked.size == 8 and not rules.keys("a").is_cut_off
@@ -74,6 +79,23 @@ test "a bad line is reported by its number, counting comments and blank lines" {
   message = "{InvalidRule { row: 3, problem: :bad_columns }}"
   expect message
     == "row 3 of the rules: there have to be four columns: letters | before | after | sounds"
+}
+
+fn refusal(line: Str) -> Text {
+  _ = Rules.parse(line) catch e { return "{e.problem}" }
+  "accepted"
+}
+
+test refusal {
+  "a' | | | A"                           => "the letter group has to be letters, with no spaces or punctuation"
+  "a | $ | | A"                          => "the context before has to be patterns such as ^mc or [aeiou]"
+  "a | | ^ | A"                          => "the context after has to be patterns such as s$ or [aeiou]"
+  "a | | |"                              => "there has to be at least one sound, even if it's silence"
+  "a | | | A B"                          => "the sounds have to be written like this: K, SH (french german), -"
+  "a | | | A\na | | | B"                 => "an earlier rule for the same letters fits wherever this one does"
+
+  // A table that's pasted from a web page may be lined up with no-break spaces.
+  "a\u{a0}|\u{a0}|\u{a0}e\u{a0}|\u{a0}A" => "accepted"
 }
 
 // This is why no name is left without a key: whichever rules fit, English can say them all.

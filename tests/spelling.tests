@@ -59,6 +59,13 @@ test "a letter keeps its accent if the table names it anywhere" {
   expect Rules.parse(row).keys("Müllér").ranked == ["müler"]
 }
 
+test "an accent of any kind is dropped, unless the table names it" {
+  // A dot that isn't an i's, a Devanagari vowel sign and an enclosing circle.
+  accent = each("\u{307}", "\u{93e}", "\u{20dd}")
+  expect read_as("q{accent}") == "q"
+  expect Rules.parse("q{accent} | | | X").keys("Q{accent}q").ranked == ["Xq"]
+}
+
 test "a context can tell an accented letter from a plain one" {
   rules = Rules.parse("g | | é | J\ng | ö | | Y\ng | | | G")
   expect ["gé", "ge", "ög", "og"].map(name => rules.keys(name).ranked.join(" "))
