@@ -51,10 +51,7 @@ pub fn Rules.new(rules: [Rule]) -> Rules fails InvalidRule {
   for index, each_rule in rules {
     invariant book.holds(rules[..index])
 
-    book.add(each_rule) catch problem {
-      prove is_bad(rules[index], rules[..index])
-      fail InvalidRule { row: index + 1, problem }
-    }
+    book.add(each_rule) catch problem { fail InvalidRule { row: index + 1, problem } }
   }
 
   Rules { book }
@@ -133,8 +130,8 @@ pub proof fn punctuation_is_ignored(rules: Rules, a: Str, b: Str, limit: Limit) 
   require letters.unpunctuated(a.char_list()) == letters.unpunctuated(b.char_list())
   claim if rules.keys(a, limit) returns of_a and rules.keys(b, limit) returns of_b { of_a == of_b }
 
+  // Both names are stripped to the same letters.
   letters.punctuation_is_not_spelling(a.char_list())
-  letters.punctuation_is_not_spelling(b.char_list())
   capitals_are_ignored(rules, a, b, limit)
 }
 
@@ -147,7 +144,6 @@ pub proof fn english_gives_a_key(name: Str, limit: Limit) {
     keys.ranked.is_empty() == spelling.is_empty()
   }
 
-  prove is_english_spoken
   prove is_english_spoken == english.book.speaks("english")
 }
 

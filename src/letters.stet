@@ -156,8 +156,6 @@ proof fn essence_of_ascii(text: Str) {
     == text.bytes.filter(b => b.is_letter() or b.is_digit()).map(b => b.lower_ascii())
 
   prove ascii_agrees
-  prove ascii_agrees == does_ascii_agree()
-  prove text.char_list().size == text.size and every i, c in text.char_list() { Int(c) == text[i] }
 
   folds_ascii(text.chars.remaining(), text.bytes)
 }

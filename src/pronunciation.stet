@@ -73,31 +73,12 @@ pub proof fn better_is_transitive(a: [Size], b: [Size], c: [Size]) {
 
   about is_better(a, b), is_better(b, c)
   claim is_better(a, c)
-
-  likelier_is_transitive(a, b, c)
-}
-
-proof fn likelier_is_transitive(a: [Size], b: [Size], c: [Size]) {
-  claim if ends_likelier(a, b) and ends_likelier(b, c) { ends_likelier(a, c) }
-
-  if a.size > 0 and b.size > 0 and c.size > 0 {
-    likelier_is_transitive(a[..a.size - 1], b[..b.size - 1], c[..c.size - 1])
-  }
 }
 
 // Of two different pronunciations of a name, just one is the better.
 pub proof fn one_is_better(a: [Size], b: [Size]) {
   require a.size == b.size
   claim if a == b { not is_better(a, b) } else { is_better(a, b) != is_better(b, a) }
-
-  one_is_likelier(a, b)
-}
-
-proof fn one_is_likelier(a: [Size], b: [Size]) {
-  require a.size == b.size
-  claim if a == b { not ends_likelier(a, b) } else { ends_likelier(a, b) != ends_likelier(b, a) }
-
-  if a.size > 0 { one_is_likelier(a[..a.size - 1], b[..b.size - 1]) }
 }
 
 // Making the same choice next doesn't change which is better.

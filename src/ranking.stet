@@ -72,15 +72,11 @@ fn candidates(steps: [Step], limit: Limit) -> List<Reading> {
 
   var readings = List<Reading>()
   languages = languages_to_try(steps)
-  for done, language in languages {
+  for language in languages {
     invariant every reading in readings {
       is_compatible(steps, reading.choices)
         and reading.choices.size == steps.size
         and reading.cost == reading.choices.sum()
-    }
-
-    invariant every tried in languages[..done] {
-      search.miss_nothing(readings, steps, tried, limit)
     }
 
     readings.append(search.best_readings(steps, language, limit))

@@ -8,9 +8,9 @@
 part proofs/search
 
 import ./pronunciation {
-  allows, ends_likelier, has_no_repeats, is_in_language, merged, is_better, is_as_good,
-  merges_nothing, is_among, key_of, one_is_new, stays_better, stay_distinct, merges_in_parts,
-  spoken, ignores_later_choices,
+  allows, ends_likelier, has_no_repeats, ignores_later_choices, is_among, is_as_good, is_better,
+  is_in_language, key_of, merged, merges_in_parts, merges_nothing, one_is_new, spoken,
+  stay_distinct, stays_better,
 }
 import ./rule { Sound }
 import ./rulebook { Step }
@@ -63,7 +63,6 @@ fn Prefixes.extended(edit self, start: Prefix, symbols: Str) -> Prefix {
   for symbol in symbols.chars {
     invariant done + _rest.chars.remaining() == symbols.char_list()
     invariant @knows(prefix) and prefix.key == merged(start.key + done)
-    invariant (old @keys).is_prefix_of(@keys)
 
     spec done = done + [symbol]
     if prefix.last != symbol { prefix = @followed_by(prefix, symbol) }
@@ -104,14 +103,16 @@ pub fn best_readings(steps: [Step], language: Str, limit: Int) -> List<Reading> 
   start = Branch { prefix: silence(), cost: 0, parent: 0, choice: 0, choices: proof_only([]) }
   var layers: List<List<Branch>> = [[start]]
   for at, step in steps {
-    invariant layers.size == at + 1 and are_linked(layers)
-    invariant every branch in layers[at] { 0 <= branch.cost <= at << 56 }
-    invariant layers[0] is [first] and first.says(steps, 0, language)
+    // A layer is in order, and has no key twice.
+    invariant are_ranked(layers[at]) and have_distinct_keys(layers[at])
+
+    // It covers every way to continue the layer before, which is what `survives` builds on.
     invariant every i in 0..at {
       follows(layers[i + 1], layers[i], steps[i].sounds, language, limit)
     }
 
-    invariant are_ranked(layers[at]) and have_distinct_keys(layers[at])
+    invariant every branch in layers[at] { 0 <= branch.cost <= at << 56 }
+
     invariant every branch in layers[at] {
       prefixes.knows(branch.prefix) and branch.says(steps, at, language)
     }
@@ -184,12 +185,6 @@ fn branch_out(
 
   var branches = List<Branch>()
   for choice, sound in sounds {
-    invariant are_in_loop_order(branches) and every branch in branches { branch.choice < choice }
-    invariant every done in 0..choice {
-      not allows(sounds, done, language)
-        or every parent in 0..parents.size { has_child(branches, parent, done) }
-    }
-
     invariant every branch in parents { prefixes.knows(branch.prefix) }
     invariant every branch in branches {
       prefixes.knows(branch.prefix)
@@ -210,12 +205,6 @@ fn branch_out(
       }
 
       invariant every i in 0..parent { has_child(branches, i, choice) }
-      invariant every other in parents { prefixes.knows(other.prefix) }
-      invariant every other in branches {
-        prefixes.knows(other.prefix)
-          and other.parent < parents.size
-          and other.continues(parents[other.parent], sounds, language)
-      }
 
       branches.push(Branch {
         prefix: prefixes.extended(branch.prefix, sound.symbols),
@@ -239,7 +228,6 @@ fn keep_best(edit branches: List<Branch>, limit: Int) {
 
   if branches.size <= 1 { return }
   branches.sort_by(branch => branch.cost)
-  prove are_ranked(branches)
   branches = needed(branches, limit)
 }
 
@@ -283,7 +271,6 @@ fn trace_back(layers: [List<Branch>], rank: Size) -> List<Size> {
 
   var choices = List<Size>.filled(layers.size - 1, 0), position = rank
   for at in reverse 0..layers.size - 1 {
-    invariant position < layers[at].size and choices.size == layers.size - 1
     invariant layers[at][position].choices + choices[at..] == layers[layers.size - 1][rank].choices
 
     branch = layers[at + 1][position]
@@ -304,9 +291,6 @@ pub fn Reading.is_better_than(self, other: Reading) -> Bool {
 
   if @cost != other.cost { return @cost < other.cost }
   for at, choice in reverse @choices {
-    invariant ends_likelier(@choices, other.choices)
-      == ends_likelier(@choices[..at], other.choices[..at])
-
     if choice != other.choices[at] { return choice < other.choices[at] }
   }
 

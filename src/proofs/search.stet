@@ -164,8 +164,6 @@ proof fn kept_branches_follow(
   }
 
   claim follows(kept, parents, sounds, language, limit)
-
-  unfold follows(kept, parents, sounds, language, limit)
 }
 
 // A pronunciation with a new key has a stand-in in every layer. `rest` is its sounds after `count`
@@ -194,7 +192,6 @@ proof fn survives(
   if count > 0 {
     at = count - 1
     symbols = steps[at].sounds[choices[at]].symbols.char_list()
-    prove spoken(steps, choices, count) + rest == spoken(steps, choices, at) + (symbols + rest)
     survives(layers, steps, language, limit, choices, at, symbols + rest, known)
     survives_a_step(
       layers[count],
@@ -207,7 +204,6 @@ proof fn survives(
       rest,
       known,
     )
-    prove choices[..at] + [choices[at]] == choices[..count]
   }
 }
 
@@ -229,14 +225,12 @@ proof fn survives_a_step(
   claim has_stand_in(layer, choices + [choice], rest, known)
 
   symbols = sounds[choice].symbols.char_list()
-  unfold follows(layer, parents, sounds, language, limit)
   if parents.first_where(
     branch => is_as_good(branch.choices, choices)
       and not is_among(merged(branch.prefix.key + (symbols + rest)), known)
   ) is some(parent) {
     key = merged(parent.prefix.key + symbols)
     merges_in_parts(parent.prefix.key + symbols, rest)
-    prove parent.prefix.key + symbols + rest == parent.prefix.key + (symbols + rest)
     stays_better(parent.choices, choices, choice)
     cover_has_stand_in(layer, parent.choices + [choice], key, limit, rest, known)
   }
@@ -261,13 +255,11 @@ proof fn cover_has_stand_in(
     ahead = layer.filter(
       branch => branch.prefix.key.last() == key.last() and is_better(branch.choices, choices)
     )
-    prove have_distinct_keys(ahead)
     finished = ahead.map(branch => merged(branch.prefix.key + rest))
     prove every j in 0..ahead.size {
       every i in 0..j { finished[i] != finished[j] }
     } by {
       merges_nothing(ahead[i].prefix.key)
-      merges_nothing(ahead[j].prefix.key)
       stay_distinct(ahead[i].prefix.key, ahead[j].prefix.key, rest)
     }
 
