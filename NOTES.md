@@ -13,13 +13,16 @@
 5. I get the best keys that there are, and I'm told exactly when the limit cut some off.
 6. No key has the same sound twice in a row.
 7. With the English rules, every name that has a letter in it gets a key.
+8. My table's rules are all kept, in the order that I gave them.
+9. No name or table makes a call panic or hang.
 
 ## Other rules
 - A rule is refused if an earlier one for the same letters plainly hides it: each of the earlier one's contexts is empty, or has all of the later one's patterns. To branch, list the sounds in one rule.
 - A rule is refused if its letters or contexts have punctuation, or a `^` or `$` on the wrong side, since it could never match.
 - Capitals don't matter in a table's letters, contexts or language tags. They do in its sounds.
 - ß is always ss, and the Turkish ı and İ are always i, since capitals mustn't change a key. So a table can't tell those apart.
-- Symbols, and apostrophes that Unicode counts as letters, such as the ʻokina, are ignored like punctuation.
+- Symbols, invisible characters, and apostrophes that Unicode counts as letters, such as the ʻokina and the saltillo, are ignored like punctuation.
+- An accent that stands alone isn't a letter, even in a form that Unicode counts as one, such as the half-width voicing mark of katakana.
 - Letters and digits that stand for themselves are merged like any other sound, so 55 gives 5.
 - A name whose letters are all silent has the empty key. That can't happen with the English rules.
 - The longest rule is chosen before languages are considered. A shorter one isn't tried if the longest has no compatible sound.

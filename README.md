@@ -52,15 +52,20 @@ Capitals, punctuation and spaces are ignored, so "O'Neill Smith" is read as "one
 The English rules take about 3 microseconds for a typical name. Time and memory grow with the name's length times the limit, and not with the number of pronunciations. A million letters that branch all the way take 10 seconds and 1.5 GB, so limit the length of names from strangers.
 
 ## What's proved
-These hold for every table, name and limit, in each call that returns:
-- The name's letters are split from start to end, and each part uses the longest rule that fits there. Whether a rule fits, and which of two equally long ones is used, is only tested.
-- Each key is made of one sound from each part, and those sounds share a language.
-- No key has the same sound twice in a row.
-- The keys are distinct, and there are no more than the limit.
-- If the result says that it was cut off, it's full, and the name has another key.
+These hold for every table, name and limit. The claims are in soundkeys.stet, and on `split` in src/rulebook.stet. They take Stet's std and unicode packages on trust.
+- **Capitals and punctuation.** Two names have the same keys if they differ only in punctuation, symbols and spaces, or if their letters, accents and digits are the same after Unicode's case folding. Which letters a name is read as is only tested.
+- **The right rule.** Those letters are split from start to end. Each part uses the longest rule whose letters and contexts fit there, and the first of several that are as long. A letter that no rule fits stands for itself. Reading a context's patterns from their text is only tested.
+- **One language.** Each key is made of one sound from each part, those sounds share a language, and a run of one sound is merged.
+- **The best keys.** The keys are distinct, within the limit, and the best that there are, in the order given under Rank.
+- **Cuts.** A result says that it was cut off exactly when the name has a key that it leaves out, and then it's full. A name that's read as no letters has no keys.
+- **Your table.** `Rules.new` and `Rules.parse` keep all of its rules in order, with each rule's sounds in order. The row that they refuse is malformed, or could never be used. Reading a line's columns, and that bad rows are refused, is only tested.
+- **English.** The English rules give a key to every name that's read as at least one letter.
+- **No panics.** None of the calls panics or runs forever, though one can run out of memory. `stet add` proves the first of those again, which takes about half a minute.
 
 ## What's only tested
-- That no key is missing, the keys are in the right order, and every cut is reported. These are compared with a model that follows every pronunciation, on generated tables and names.
-- That capitals and punctuation don't matter. This is tried with every cased letter, punctuation mark and symbol in Unicode.
-- Dropping accents, reading tables and refusing bad rules.
-- That the English rules give every name a key, join some 70 groups of spellings, and keep some 40 common names apart.
+- Which characters count as letters, accents and digits, and that a capital counts whenever its small letter does. This is tried on every letter, punctuation mark and symbol in Unicode.
+- Dropping accents, keeping those that a table names, and treating the Turkish ı and İ as i.
+- Reading tables and contexts, and refusing bad rules. Generated tables, as lists and as text, are compared with a model that follows every pronunciation.
+- That the English rules never give an empty key, join some 70 groups of spellings, and keep some 40 common names apart.
+- That the English keys don't change. tests/stored_keys.tests has a name for every row, and a digest of the table.
+- That the default limit is 8, and that a long name doesn't have all of its pronunciations tried.

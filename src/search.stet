@@ -111,6 +111,7 @@ pub fn best_readings(steps: [Step], language: Str, limit: Int) -> List<Reading> 
       follows(layers[i + 1], layers[i], steps[i].sounds, language, limit)
     }
 
+    // A choice is a Size, which is at most 2^56, so a cost can't overflow.
     invariant every branch in layers[at] { 0 <= branch.cost <= at << 56 }
 
     invariant every branch in layers[at] {
@@ -231,6 +232,7 @@ fn keep_best(edit branches: List<Branch>, limit: Int) {
   branches = needed(branches, limit)
 }
 
+// Leaves out a branch if a better one has its key, or more than `limit` end in its last sound.
 fn needed(ranked: [Branch], limit: Int) -> List<Branch> {
   proved require have_true_ids(ranked) and are_ranked(ranked)
   claim every branch in result { ranked.has(branch) }
