@@ -60,7 +60,7 @@ These hold for every table, name and limit. The claims are in soundkeys.stet, an
 - **Cuts.** A result says that it was cut off exactly when the name has a key that it leaves out, and then it's full. A name that's read as no letters has no keys.
 - **Your table.** `Rules.new` and `Rules.parse` keep all of its rules in order, with each rule's sounds in order. The row that they refuse is malformed, or could never be used. Reading a line's columns, and that bad rows are refused, is only tested.
 - **English.** The English rules give a key to every name that's read as at least one letter.
-- **No panics.** None of the calls panics or runs forever, though one can run out of memory. `stet add` proves the first of those again, which takes about half a minute.
+- **No panics.** None of the calls panics or runs forever, though one can run out of memory. `stet add` checks that nothing panics, which can take a minute or two.
 
 ## What's only tested
 - Which characters count as letters, accents and digits, and that a capital counts whenever its small letter does. This is tried on every letter, punctuation mark and symbol in Unicode.

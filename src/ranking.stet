@@ -39,36 +39,25 @@ pub fn best_keys(steps: [Step], limit: Limit) -> Keys {
     }
 
     key = Text.from_chars(spell(steps, reading.choices))
+
+    // Stating these here keeps the proof quick.
+    prove key.char_list() == key_of(steps, reading.choices) and is_key(steps, key)
     if seen.has(key) { continue }
     if ranked.size == limit { return Keys { ranked, is_cut_off: true } }
-    prove is_best_of_the_rest(steps, reading.choices, ranked)
+    proof next_reading_is_best(steps, readings, done, ranked, limit)
+    proof best_comes_next(steps, ranked, key, reading.choices)
     seen.add(key)
     ranked.push(key)
   }
 
+  proof next_reading_is_best(steps, readings, readings.size, ranked, limit)
   Keys { ranked, is_cut_off: false }
 }
 
 // Sounds are compatible if one language has them all, so each language is searched by itself.
 fn candidates(steps: [Step], limit: Limit) -> List<Reading> {
   claim every reading in result { is_compatible(steps, reading.choices) }
-
-  claim every j, reading in result {
-    every i in 0..j { is_as_good(result[i].choices, reading.choices) }
-  }
-
-  claim every choices: List<Size> {
-    every known: List<Text> {
-      if is_compatible(steps, choices)
-          and known.size <= limit
-          and not is_among(key_of(steps, choices), known) {
-        any reading in result {
-          is_as_good(reading.choices, choices)
-            and not is_among(key_of(steps, reading.choices), known)
-        }
-      }
-    }
-  }
+  claim are_in_order(result) and lead_to_every_key(result, steps, limit)
 
   var readings = List<Reading>()
   languages = languages_to_try(steps)
@@ -138,6 +127,7 @@ fn spell(steps: [Step], choices: [Size]) -> List<Char> {
 
 // Whether a key is one sound from each step, all in one language, with repeats merged.
 pub spec fn is_key(steps: [Step], key: Str) -> Bool {
+  opaque
   any choices: List<Size> {
     is_compatible(steps, choices) and key.char_list() == key_of(steps, choices)
   }
@@ -145,6 +135,7 @@ pub spec fn is_key(steps: [Step], key: Str) -> Bool {
 
 // Whether each way to say the name in one language has its key here.
 pub spec fn has_every_key(steps: [Step], keys: [Text]) -> Bool {
+  opaque
   every choices: List<Size> {
     not is_compatible(steps, choices) or is_among(key_of(steps, choices), keys)
   }
@@ -152,6 +143,7 @@ pub spec fn has_every_key(steps: [Step], keys: [Text]) -> Bool {
 
 // Whether each key is that of the best pronunciation that doesn't give an earlier one.
 pub spec fn are_best_first(steps: [Step], keys: [Text]) -> Bool {
+  opaque
   every i, key in keys {
     any best: List<Size> {
       key.char_list() == key_of(steps, best) and is_best_of_the_rest(steps, best, keys[..i])
@@ -160,6 +152,7 @@ pub spec fn are_best_first(steps: [Step], keys: [Text]) -> Bool {
 }
 
 spec fn is_best_of_the_rest(steps: [Step], best: [Size], earlier: [Text]) -> Bool {
+  opaque
   is_compatible(steps, best) and every other: List<Size> {
     not is_compatible(steps, other)
       or is_among(key_of(steps, other), earlier)
@@ -175,4 +168,57 @@ pub spec fn are_distinct(keys: [Text]) -> Bool {
   every i in 0..keys.size {
     every j in 0..i { keys[i] != keys[j] }
   }
+}
+
+spec fn are_in_order(readings: [Reading]) -> Bool {
+  opaque
+  every j, reading in readings {
+    every i in 0..j { is_as_good(readings[i].choices, reading.choices) }
+  }
+}
+
+// Whichever keys a caller has already, the best way to get another one, in any language, is here.
+spec fn lead_to_every_key(readings: [Reading], steps: [Step], limit: Int) -> Bool {
+  opaque
+  every choices: List<Size> {
+    every known: List<Text> {
+      if is_compatible(steps, choices)
+          and known.size <= limit
+          and not is_among(key_of(steps, choices), known) {
+        any reading in readings {
+          is_as_good(reading.choices, choices)
+            and not is_among(key_of(steps, reading.choices), known)
+        }
+      }
+    }
+  }
+}
+
+proof fn next_reading_is_best(
+  steps: [Step],
+  readings: [Reading],
+  done: Size,
+  keys: [Text],
+  limit: Int,
+) {
+  require are_in_order(readings), lead_to_every_key(readings, steps, limit)
+  require done <= readings.size, keys.size <= min(limit, 1 << 48)
+  require every reading in readings { is_compatible(steps, reading.choices) }
+  require every earlier in readings[..done] { is_among(key_of(steps, earlier.choices), keys) }
+  claim if readings.get(done) is some(next) {
+    is_best_of_the_rest(steps, next.choices, keys)
+  } else {
+    has_every_key(steps, keys)
+  }
+
+  unfold are_in_order(readings)
+  unfold lead_to_every_key(readings, steps, limit)
+}
+
+proof fn best_comes_next(steps: [Step], keys: [Text], key: Text, best: [Size]) {
+  require are_best_first(steps, keys), is_best_of_the_rest(steps, best, keys)
+  require key.char_list() == key_of(steps, best), best.size <= 1 << 48
+  claim are_best_first(steps, keys + [key])
+
+  prove every i in 0..=keys.size { (keys + [key])[..i] == keys[..i] }
 }
