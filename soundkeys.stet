@@ -132,6 +132,8 @@ pub proof fn punctuation_is_ignored(rules: Rules, a: Str, b: Str, limit: Limit) 
 
   // Both names are stripped to the same letters.
   letters.punctuation_is_not_spelling(a.char_list())
+
+  // And only those count.
   capitals_are_ignored(rules, a, b, limit)
 }
 

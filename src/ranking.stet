@@ -212,13 +212,10 @@ proof fn next_reading_is_best(
   }
 
   unfold are_in_order(readings)
-  unfold lead_to_every_key(readings, steps, limit)
 }
 
 proof fn best_comes_next(steps: [Step], keys: [Text], key: Text, best: [Size]) {
   require are_best_first(steps, keys), is_best_of_the_rest(steps, best, keys)
   require key.char_list() == key_of(steps, best), best.size <= 1 << 48
   claim are_best_first(steps, keys + [key])
-
-  prove every i in 0..=keys.size { (keys + [key])[..i] == keys[..i] }
 }

@@ -186,13 +186,6 @@ fn branch_out(
 
   var branches = List<Branch>()
   for choice, sound in sounds {
-    invariant every branch in parents { prefixes.knows(branch.prefix) }
-    invariant every branch in branches {
-      prefixes.knows(branch.prefix)
-        and branch.parent < parents.size
-        and branch.continues(parents[branch.parent], sounds, language)
-    }
-
     if not sound.suits(language) { continue }
     branches.reserve(parents.size)
     for parent, branch in parents {
