@@ -66,6 +66,12 @@ test "an accent of any kind is dropped, unless the table names it" {
   expect Rules.parse("q{accent} | | | X").keys("Q{accent}q").ranked == ["Xq"]
 }
 
+test "naming Yoruba's ẹ́ doesn't keep the accent of José" {
+  rules = Rules.parse("ẹ\u{301} | | | E")
+  expect rules.keys("Ẹ\u{301}ni").ranked == ["Eni"]
+  expect rules.keys("José").ranked == ["jose"]
+}
+
 test "a context can tell an accented letter from a plain one" {
   rules = Rules.parse("g | | é | J\ng | ö | | Y\ng | | | G")
   expect ["gé", "ge", "ög", "og"].map(name => rules.keys(name).ranked.join(" "))
