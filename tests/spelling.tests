@@ -72,6 +72,39 @@ test "naming Yoruba's ẹ́ doesn't keep the accent of José" {
   expect rules.keys("José").ranked == ["jose"]
 }
 
+// Every accent and vowel sign from Latin's to Bengali's, apart from U+0345, whose capital is a
+// letter.
+fn accents() -> List<Char> {
+  var found = List<Char>()
+  for code in 0x300..=0x9ff {
+    c = Char.of(u32(code)) else never
+    is_mark = unicode.category(c) is :nonspacing_mark | :spacing_mark
+    if is_mark and code != 0x345 and not unicode.is_default_ignorable(c) { found.push(c) }
+  }
+
+  found
+}
+
+test "an accent is kept on the letter that the table names it with, and on no other" {
+  set_time_limit(120s)
+  bases = ["e", "q", "z", "я", "ক"]
+  for accent in accents() {
+    for base in bases {
+      named = unicode.nfc("{base}{accent}")
+      for row in ["x{named} | | | X", "x | {named} | | X", "x | | [ab]{named}$ | X"] {
+        rules = Rules.parse(row)
+        expect bases.map(other => rules.keys("{other}{accent}").ranked.join(" "))
+          == bases.map(other => if other == base { named } else { "{other}" })
+      }
+    }
+  }
+}
+
+test "an accent that the table names by itself is kept on every letter" {
+  row = each("\u{301} | ^ | | X", "x | \u{301} | | X", "x | | [\u{300}\u{301}] | X")
+  expect Rules.parse(row).keys("éq\u{301}").ranked == ["e\u{301}q\u{301}"]
+}
+
 test "a context can tell an accented letter from a plain one" {
   rules = Rules.parse("g | | é | J\ng | ö | | Y\ng | | | G")
   expect ["gé", "ge", "ög", "og"].map(name => rules.keys(name).ranked.join(" "))
