@@ -23,6 +23,7 @@
 - ß is always ss, and the Turkish ı and İ are always i, since capitals mustn't change a key. So a table can't tell those apart.
 - Symbols, invisible characters, and apostrophes that Unicode counts as letters, such as the ʻokina and the saltillo, are ignored like punctuation.
 - An accent that stands alone isn't a letter, even in a form that Unicode counts as one, such as the half-width voicing mark of katakana.
+- Where Unicode has no one character for an accented letter, such as ẹ́, a table that names it sees two letters: ẹ and then the accent. An accent or a vowel sign that a table names by itself is kept after any letter.
 - Letters and digits that stand for themselves are merged like any other sound, so 55 gives 5.
 - A name whose letters are all silent has the empty key. That can't happen with the English rules.
 - The longest rule is chosen before languages are considered. A shorter one isn't tried if the longest has no compatible sound.

@@ -110,18 +110,25 @@ pub fn Context.covers(self, other: Context) -> Bool {
     or (not other.patterns.is_empty() and other.patterns.all(pattern => @patterns.has(pattern)))
 }
 
-// Returns every letter that the context names.
-pub fn Context.letters(self) -> List<Char> {
-  var named = List<Char>()
+// Returns each run of letters that the context spells out, and each member of its sets.
+pub fn Context.spellings(self) -> List<List<Char>> {
+  var named = List<List<Char>>()
   for pattern in @patterns {
+    var run = List<Char>()
     for slot in pattern.slots {
       match slot {
-        :one_of(members) | :none_of(members) => named.extend(members)
+        :one_of([letter]) => run.push(letter)
+        :one_of(members) | :none_of(members) => {
+          named.push(replace(edit run, []))
+          for member in members { named.push([member]) }
+        }
       }
     }
+
+    named.push(run)
   }
 
-  named
+  named.filter(spelling => not spelling.is_empty())
 }
 
 // What it means for a context to fit. These use none of the code above.

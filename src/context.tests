@@ -50,5 +50,6 @@ test "an edge on the wrong side is refused, since it could never fit" {
 }
 
 test "a context lists the letters that it names" {
-  expect parse("^ñ[^ae] b", :before)?.letters() == "ñaeb".char_list()
+  parsed = parse("^ñ[^ae]ch b", :before) else panic("not a context")
+  expect parsed.spellings().map(letters => Text.from_chars(letters)) == ["ñ", "a", "e", "ch", "b"]
 }

@@ -74,19 +74,40 @@ fn is_mark(c: Char) -> Bool {
   unicode.category(c) is :nonspacing_mark | :spacing_mark | :enclosing_mark
 }
 
+// The letters that a table names.
+pub type Alphabet {
+  // An accent is only here if it was named by itself.
+  letters: Set<Char>,
+  // A letter and its accent, where Unicode has no one character for them, as in Yoruba's ẹ́.
+  accented: Set<(Char, Char)>,
+}
+
+pub fn Alphabet.new() -> Alphabet { Alphabet { letters: Set(), accented: Set() } }
+
+// Adds some folded letters that were written next to each other.
+pub fn Alphabet.add(edit self, spelling: [Char]) {
+  for at, c in spelling {
+    if at > 0 and is_mark(c) { @accented.add((spelling[at - 1], c)) } else { @letters.add(c) }
+  }
+}
+
+fn Alphabet.has(self, c: Char, after: Char?) -> Bool {
+  @letters.has(c) or (after is some(letter) and @accented.has((letter, c)))
+}
+
 // Replaces each folded letter that isn't in `known` with its plain form, such as n for ñ.
-pub fn simplify(take letters: List<Char>, known: Set<Char>) -> List<Char> {
+pub fn simplify(take letters: List<Char>, known: Alphabet) -> List<Char> {
   if letters.all(letter => letter <= 'z') { return letters }
 
   var plain = List<Char>()
   for letter in letters {
-    if known.has(letter) {
+    if known.has(letter, after: plain.last()) {
       plain.push(letter)
       continue
     }
 
     for part in unicode.nfd("{letter}").chars {
-      if known.has(part) {
+      if known.has(part, after: plain.last()) {
         plain.push(part)
       } else if plain_spelling(part) is some(spelling) {
         plain.extend(spelling.char_list())

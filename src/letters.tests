@@ -16,7 +16,9 @@ test folded {
 }
 
 fn simplified(text: Str, known: Str) -> Text {
-  Text.from_chars(simplify(fold(text), Set.of(known.char_list())))
+  var alphabet = Alphabet.new()
+  alphabet.add(known.char_list())
+  Text.from_chars(simplify(fold(text), alphabet))
 }
 
 test simplified {

@@ -1,7 +1,7 @@
 // Holds a table of rules, and splits a name into the letter groups that they match.
 import unicode
 import ./context { Context }
-import ./letters
+import ./letters { Alphabet }
 import ./rule { Problem, Rule, Sound }
 
 // A rule that has been checked, with its letters folded and its contexts parsed.
@@ -13,7 +13,7 @@ pub type Rulebook {
   // The positions in `entries` of the rules that start with each letter, in order.
   by_initial: Map<Char, List<Size>>,
   // Every letter that a rule names. These keep their accents.
-  alphabet: Set<Char>,
+  alphabet: Alphabet,
 }
   claim every _, indexes in @by_initial {
     (every index in indexes { index < @entries.size }) and is_rising(indexes)
@@ -25,7 +25,9 @@ pub type Rulebook {
 // The letters of a name from `start` up to `end`, and the sounds that they might make.
 pub data Step { start: Size, end: Size, sounds: List<Sound> }
 
-pub fn Rulebook.new() -> Rulebook { Rulebook { entries: [], by_initial: Map(), alphabet: Set() } }
+pub fn Rulebook.new() -> Rulebook {
+  Rulebook { entries: [], by_initial: Map(), alphabet: Alphabet.new() }
+}
 
 pub fn Rulebook.add(edit self, rule: Rule) fails Problem {
   claim if succeeds {
@@ -41,7 +43,8 @@ pub fn Rulebook.add(edit self, rule: Rule) fails Problem {
   // Someone who writes a row for each language expects a branch, and would lose all but the first.
   if @starting_with(entry.group[0]).any(index => @entries[index].hides(entry)) { fail :never_used }
 
-  @alphabet.extend(entry.group + entry.before.letters() + entry.after.letters())
+  @alphabet.add(entry.group)
+  for spelling in entry.before.spellings() + entry.after.spellings() { @alphabet.add(spelling) }
   @by_initial.get_or_insert(entry.group[0], []).push(@entries.size)
   @entries.push(entry)
 }
