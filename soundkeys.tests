@@ -81,6 +81,10 @@ test "a bad line is reported by its number, counting comments and blank lines" {
     == "row 3 of the rules: there have to be four columns: letters | before | after | sounds"
 }
 
+test "a set can't hold ß, which would stand for one s" {
+  expect Rules.parse("a | | [ßh]e | O") fails InvalidRule { row: 1, problem: :bad_after }
+}
+
 fn refusal(line: Str) -> Text {
   _ = Rules.parse(line) catch e { return "{e.problem}" }
   "accepted"
