@@ -92,8 +92,8 @@ fn refusal(line: Str) -> Text {
 
 test refusal {
   "a' | | | A"                           => "the letter group has to be letters, with no spaces or punctuation"
-  "a | $ | | A"                          => "the context before has to be patterns such as ^mc or [aeiou]"
-  "a | | ^ | A"                          => "the context after has to be patterns such as s$ or [aeiou]"
+  "a | $ | | A"                          => "the context before has to be patterns such as ^mc or [aeiou], with no letter like ß in brackets"
+  "a | | ^ | A"                          => "the context after has to be patterns such as s$ or [aeiou], with no letter like ß in brackets"
   "a | | |"                              => "there has to be at least one sound, even if it's silence"
   "a | | | A B"                          => "the sounds have to be written like this: K, SH (french german), -"
   "a | | | A\na | | | B"                 => "an earlier rule for the same letters fits wherever this one does"

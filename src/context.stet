@@ -48,7 +48,7 @@ fn parse_slots(text: Str) -> List<Slot>? {
 }
 
 fn parse_set(text: Str) -> Slot? {
-  members = try letters.fold_strictly(text.trim_prefix("^"))
+  members = try letters.fold_members(text.trim_prefix("^"))
   if members.is_empty() { return none }
   if text.starts_with("^") { :none_of(members) } else { :one_of(members) }
 }

@@ -16,6 +16,39 @@ pub fn fold_strictly(text: Str) -> List<Char>? {
   if text.char_list().all(is_spelling) { fold(text) } else { none }
 }
 
+// Folds the members of a set, each by itself. It returns none if one would be read as several
+// letters, as ß and ẹ́ are, since each of those would then count as a member.
+pub fn fold_members(text: Str) -> List<Char>? {
+  var written = List<Text>()
+  for c in text.chars {
+    if edit written.last() is some(letter) and continues(letter, c) {
+      letter.push_char(c)
+    } else {
+      written.push("{c}")
+    }
+  }
+
+  var members = List<Char>()
+  for letter in written {
+    [member] = try fold_strictly(letter) else return none
+    members.push(member)
+  }
+
+  members
+}
+
+// Whether a character is more of the letter before it. A vowel sign isn't, so a set can list those.
+fn continues(letter: Str, c: Char) -> Bool {
+  if is_accent(c) { return not letter.chars.all(is_accent) }
+  unicode.nfc("{letter}{c}").char_count() == 1
+}
+
+// The accents of Latin, Greek and Cyrillic, the Indic nuktas, and katakana's half-width marks.
+fn is_accent(c: Char) -> Bool {
+  c is '\u{300}'..='\u{36f}' | '\u{93c}' | '\u{9bc}' | '\u{a3c}' | '\u{b3c}' | '\u{ff9e}'
+    | '\u{ff9f}'
+}
+
 fn strip_ascii(text: Str) -> Text {
   proved require text.is_ascii()
   claim result == essence(text)

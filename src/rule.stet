@@ -36,8 +36,8 @@ Problem is Shown {
     match self {
       :bad_columns => "there have to be four columns: letters | before | after | sounds"
       :bad_letters => "the letter group has to be letters, with no spaces or punctuation"
-      :bad_before => "the context before has to be patterns such as ^mc or [aeiou]"
-      :bad_after => "the context after has to be patterns such as s$ or [aeiou]"
+      :bad_before => "the context before has to be patterns such as ^mc or [aeiou], with no letter like ß in brackets"
+      :bad_after => "the context after has to be patterns such as s$ or [aeiou], with no letter like ß in brackets"
       :no_sounds => "there has to be at least one sound, even if it's silence"
       :bad_sound => "the sounds have to be written like this: K, SH (french german), -"
       :bad_language => "a language tag is blank"
