@@ -85,6 +85,13 @@ test "a set can't hold ß, which would stand for one s" {
   expect Rules.parse("a | | [ßh]e | O") fails InvalidRule { row: 1, problem: :bad_after }
 }
 
+test "a rule for Catalan's ŀl is refused like one for l·l, and doesn't take over every ll" {
+  expect Rules.parse("{each("l·l", "ŀl")} | | | L") fails InvalidRule {
+    row: 1,
+    problem: :bad_letters,
+  }
+}
+
 fn refusal(line: Str) -> Text {
   _ = Rules.parse(line) catch e { return "{e.problem}" }
   "accepted"
