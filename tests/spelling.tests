@@ -1,6 +1,6 @@
 // What counts in a name's spelling and what doesn't, as a caller sees it.
 import random
-import soundkeys { Rules, english }
+import soundkeys { Rule, Rules, Sound, english }
 import unicode
 
 // With no rules, each letter stands for itself, so a key shows just what was read.
@@ -146,4 +146,19 @@ test "capitals and punctuation never affect the keys, wherever they are" (seed: 
     expect english.keys(dressed, 3) == english.keys(plain, 3)
     expect accented.keys(dressed, 3) == accented.keys(plain, 3)
   }
+}
+
+test "a rule is refused whenever it would be with its characters written out in full" {
+  set_time_limit(120s)
+  for code in 0..=0x10ffff {
+    c = Char.of(u32(code)) else continue
+    in_full = unicode.nfkd("{c}")
+    if in_full == "{c}" or is_accepted(in_full) { continue }
+    expect (code, is_accepted("{c}")) == (code, false)
+  }
+}
+
+fn is_accepted(letters: Str) -> Bool {
+  _ = Rules.new([Rule { letters, sounds: [Sound { symbols: "X" }] }]) catch _ { return false }
+  true
 }
