@@ -13,7 +13,12 @@ pub fn fold(text: Str) -> List<Char> {
 // Like `fold`, but returns none if it would drop anything. A rule for "o'" can never match, and
 // reading it as one for "o" would change other names' keys.
 pub fn fold_strictly(text: Str) -> List<Char>? {
-  if text.char_list().all(is_spelling) { fold(text) } else { none }
+  // Decomposing shows the punctuation inside a letter, such as the dot of ŀ.
+  if text.chars.all(is_spelling) and unicode.nfkd(text).chars.all(is_spelling) {
+    fold(text)
+  } else {
+    none
+  }
 }
 
 // Folds the members of a set, each by itself. It returns none if one would be read as several
