@@ -72,6 +72,10 @@ test "a table can be read from text" {
   expect rules.keys("Wade").ranked == ["Wad", "Vad", "WadE", "VadE"]
 }
 
+test "a table whose lines end with CR isn't lost in its first comment" {
+  expect Rules.parse("# My rules\rc | | | K\rk | | | K\r").keys("Cook").ranked == ["KoK"]
+}
+
 test "a bad line is reported by its number, counting comments and blank lines" {
   expect Rules.parse("# Vowels\n\na | | A") fails InvalidRule { row: 3, problem: :bad_columns }
   expect Rules.parse("a | | | A\na | ^ | | B") fails InvalidRule { row: 2, problem: :never_used }
