@@ -76,6 +76,17 @@ test "a table whose lines end with CR isn't lost in its first comment" {
   expect Rules.parse("# My rules\rc | | | K\rk | | | K\r").keys("Cook").ranked == ["KoK"]
 }
 
+test "a table has the same rules and row numbers however its lines end" {
+  endings = ["\n", "\r\n", "\r", "\u{2028}", "\u{2029}"]
+  for first in endings {
+    for rest in endings {
+      text = "# Two rules.{first}a | | | A  # A comment.{rest}{rest}b | | | B{first}"
+      expect Rules.parse(text).keys("ab").ranked == ["AB"]
+      expect Rules.parse(text + "c") fails InvalidRule { row: 5, problem: :bad_columns }
+    }
+  }
+}
+
 test "a bad line is reported by its number, counting comments and blank lines" {
   expect Rules.parse("# Vowels\n\na | | A") fails InvalidRule { row: 3, problem: :bad_columns }
   expect Rules.parse("a | | | A\na | ^ | | B") fails InvalidRule { row: 2, problem: :never_used }
