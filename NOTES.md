@@ -19,6 +19,7 @@
 ## Other rules
 - A rule is refused if an earlier one for the same letters plainly hides it: each of the earlier one's contexts is empty, or has all of the later one's patterns. To branch, list the sounds in one rule.
 - A rule is refused if its letters or contexts have punctuation, or a `^` or `$` on the wrong side, since it could never match. That includes the punctuation inside ŀ or ½.
+- A table's lines may end with LF, CR LF, CR, or Unicode's line or paragraph separator.
 - Capitals don't matter in a table's letters, contexts or language tags. They do in its sounds.
 - ß is always ss, and the Turkish ı and İ are always i, since capitals mustn't change a key. So a table can't tell those apart.
 - Symbols, invisible characters, and apostrophes that Unicode counts as letters, such as the ʻokina and the saltillo, are ignored like punctuation.

@@ -60,14 +60,15 @@ pub fn Rules.new(rules: [Rule]) -> Rules fails InvalidRule {
 // Reads a table with a rule on each line, such as "c | | [eiy] | S, C (italian)". README.md has the
 // format.
 pub fn Rules.parse(text: Str) -> Rules fails InvalidRule {
+  spec written = rows.with_plain_endings(text).lines()
+
   claim terminates
-  claim if succeeds { result.book.holds(rules_in(text.lines())) }
-  claim if fails e {
-    1 <= e.row <= text.lines().size and ends_badly(text.lines()[..e.row])
-  }
+  claim if succeeds { result.book.holds(rules_in(written)) }
+  claim if fails e { 1 <= e.row <= written.size and ends_badly(written[..e.row]) }
 
   var book = Rulebook.new()
-  lines = text.lines()
+  plain = rows.with_plain_endings(text)
+  lines = plain.lines()
   for index, line in lines {
     invariant book.holds(rules_in(lines[..index]))
 

@@ -6,6 +6,12 @@
 import unicode
 import ./rule { Problem, Rule, Sound }
 
+// Ends each line with LF. A comment would otherwise run past any other ending, and hide the rules
+// after it.
+pub fn with_plain_endings(text: Str) -> Text {
+  text.replace("\r\n", "\n").replace("\r", "\n").replace("\u{2028}", "\n").replace("\u{2029}", "\n")
+}
+
 // Returns none for a line that's blank or only a comment.
 pub fn parse(line: Str) -> Rule? fails Problem {
   (row, _) = line.cut('#')
