@@ -53,6 +53,11 @@ test "capitals don't matter in a language tag, in any alphabet" {
   expect rules.keys("ab").ranked == ["AB"]
 }
 
+test "a Turkish capital doesn't make a tag another language" {
+  rules = Rules.parse("a | | | A (İngilizce)\nb | | | B (ingilizce)")
+  expect rules.keys("ab").ranked == ["AB"]
+}
+
 test "the limit is 8 unless the caller gives one" {
   rules = Rules.parse("a | | | A, B, C, D, E, F, G, H\nb | | | A, B, C, D, E, F, G, H, I")
   expect rules.keys("a").ranked.size == 8 and not rules.keys("a").is_cut_off
