@@ -21,7 +21,7 @@
 - A rule is refused if its letters or contexts have punctuation, or a `^` or `$` on the wrong side, since it could never match. That includes the punctuation inside ŀ or ½.
 - A table's lines may end with LF, CR LF, CR, or Unicode's line or paragraph separator.
 - Capitals don't matter in a table's letters, contexts or language tags. They do in its sounds.
-- ß is always ss, and the Turkish ı and İ are always i, since capitals mustn't change a key. So a table can't tell those apart.
+- ß is always ss, and the Turkish ı and İ are always i, since capitals mustn't change a key. So a table can't tell those apart, even in a language tag.
 - Symbols, invisible characters, and apostrophes that Unicode counts as letters, such as the ʻokina and the saltillo, are ignored like punctuation.
 - An accent that stands alone isn't a letter, even in a form that Unicode counts as one, such as the half-width voicing mark of katakana.
 - Where Unicode has no one character for an accented letter, such as ẹ́, a table that names it sees two letters: ẹ and then the accent. An accent or a vowel sign that a table names by itself is kept after any letter.

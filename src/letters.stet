@@ -54,6 +54,11 @@ fn is_accent(c: Char) -> Bool {
     | '\u{ff9f}'
 }
 
+// Language tags are the same if they differ only in capitals, including Turkish ones.
+pub fn fold_tag(tag: Str) -> Text {
+  unicode.name_key(tag).replace("{dotless_i}", "i").replace("i{dot_above}", "i")
+}
+
 fn strip_ascii(text: Str) -> Text {
   proved require text.is_ascii()
   claim result == essence(text)

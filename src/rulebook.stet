@@ -1,5 +1,4 @@
 // Holds a table of rules, and splits a name into the letter groups that they match.
-import unicode
 import ./context { Context }
 import ./letters { Alphabet }
 import ./rule { Problem, Rule, Sound }
@@ -61,7 +60,7 @@ fn compile(rule: Rule) -> Entry fails Problem {
 
   sounds = rule.sounds.map(sound => Sound {
     symbols: sound.symbols,
-    languages: sound.languages.map(tag => unicode.name_key(tag)),
+    languages: sound.languages.map(tag => letters.fold_tag(tag)),
   })
 
   Entry { group, before, after, sounds }
@@ -188,7 +187,7 @@ spec fn Entry.is_from(self, rule: Rule) -> Bool {
     and every i, sound in rule.sounds {
       @sounds[i].symbols == sound.symbols
         and @sounds[i].languages.size == sound.languages.size
-        and every j, tag in sound.languages { @sounds[i].languages[j] == unicode.name_key(tag) }
+        and every j, tag in sound.languages { @sounds[i].languages[j] == letters.fold_tag(tag) }
     }
 }
 
