@@ -33,7 +33,7 @@ const alike = """
   Vasquez Vazquez Vaskes, Kowalski Kovalsky, Jankowski Yankovsky, Romanov Romanoff,
   Horowitz Horowicz, Petrovic Petrovich, Ricci Ritchie Richie, Thibodeaux Tibodo, Noble Nobel,
   Castle Cassel, Lamb Lam, Holmes Homes, Campbell Cambell, Lindsay Linsey, Johnston Johnson,
-  Shepherd Sheppard, Dixon Dickson, Cox Cocks, Matthews Mathews, Marcia Marsha, Guinn Gwynn,
+  Shepherd Sheppard, Dixon Dickson, Cox Cocks, Fox Foxx, Matthews Mathews, Marcia Marsha, Guinn Gwynn,
   Moseley Mosley, Pfeiffer Fifer, Rhodes Roads, Khan Kahn, Whyte White Wight, Xavier Zavier,
   Müller Mueller Muller, Sørensen Sorenson, Strauß Strauss, Christie Kristy, Quinn Kwin
   """
