@@ -47,6 +47,20 @@ test "spellings that sound alike share a key" {
   }
 }
 
+test "a name is found whether or not a consonant is doubled" {
+  set_time_limit(120s)
+  for letter in "bcdfghjklmnpqrstvwxz".chars {
+    for start in ["Ba", "Be", "Bi", "Bo", "Bu"] {
+      // This w is part of the vowel, as in Shaw, so a second one is a sound of its own.
+      if letter == 'w' and start is "Ba" | "Be" | "Bo" { continue }
+      for end in ["", "a", "e", "i", "o", "u", "y", "s", "on", "er"] {
+        doubled = "{start}{letter}{letter}{end}"
+        expect (doubled, sound_alike(doubled, "{start}{letter}{end}")) == (doubled, true)
+      }
+    }
+  }
+}
+
 test "names that sound different share none" {
   names = """
     Smith Jones Taylor Brown Williams Wilson Johnson Davies Robinson Wright Thompson Evans Walker
