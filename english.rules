@@ -4,7 +4,7 @@
 # Gordon. S is both s and z. The other capitals have their usual sounds.
 #
 # Every rule needs a sound that's untagged or tagged english, so that no name is left without a key.
-# Doubled letters need no rules of their own, since repeated sounds are merged.
+# A doubled letter needs no rule of its own if it makes one sound, since repeated sounds are merged.
 
 # letters | before       | after        | sounds
 
@@ -114,6 +114,7 @@ w         |              |              | W (english), V (german slavic)
 wh        | ^            |              | W
 wr        | ^ [^aeo]     |              | R                         # Cartwright
 x         | ^            |              | S, X                      # Xavier, Xu
+x         | x            |              | -                         # Foxx
 x         | [aeo]u       | $            | -, KS                     # Thibodeaux
 x         |              |              | KS
 z         |              |              | S, TS (german italian)

@@ -42,8 +42,9 @@ const stored = """
   Mitchell:MACAL Thomas:TAMAS Smith:SMA0/SMAT Horatio:HARAXA/HARATA Tschudi:CADA
   Matthews:MA0AS/MATAS Romanov:RAMANAV/RAMANAF Bower:BAR/BAWAR/BAVAR
   Kowalski:KALSKA/KAWALSKA/KAVALSKA Wagner:WAGNAR/VAGNAR Nowhere:NAHAR/NAR/NAHR/NAHARA/NARA/NAHRA
-  Whyte:WAT/WATA Cartwright:KARTRAT Xavier:SAVAR/XAVAR Thibodeaux:0ABADA/TABADA/0ABADAKS/TABADAKS
-  Cox:KAKS Zimmer:SAMAR/TSAMAR Zhang:JANG/XANG Rizzo:RASA/RATSA
+  Whyte:WAT/WATA Cartwright:KARTRAT Xavier:SAVAR/XAVAR Foxx:FAKS
+  Thibodeaux:0ABADA/TABADA/0ABADAKS/TABADAKS Cox:KAKS Zimmer:SAMAR/TSAMAR Zhang:JANG/XANG
+  Rizzo:RASA/RATSA
   """
 
 // The entries above that these rules no longer give, with what they give instead.
@@ -74,5 +75,5 @@ test "each row decides one of those names" {
 
 // No list of names would notice every edit to a set of letters or to a language tag.
 test "no row has changed, apart from its spacing and its comment" {
-  expect codec.hex(sha256.sha256("{english_rows()}"))[..16] == "0cfed504ff926117"
+  expect codec.hex(sha256.sha256("{english_rows()}"))[..16] == "37a90f23486442cf"
 }
