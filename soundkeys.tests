@@ -136,3 +136,13 @@ test "each English rule has a sound that suits English" {
     expect parsed.sounds.any(s => s.languages.is_empty() or s.languages.has("english"))
   }
 }
+
+test "a dictionary of 150,000 surnames with one initial loads in moments" {
+  set_time_limit(30s)
+  rules = Rules.new(List.filled_by(150_000, i => Rule {
+    letters: "s{i.zero_pad(6)}",
+    sounds: [sound("K")],
+  }))
+
+  expect rules.keys("s149999").ranked == ["K"]
+}
