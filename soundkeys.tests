@@ -146,3 +146,10 @@ test "a dictionary of 150,000 surnames with one initial loads in moments" {
 
   expect rules.keys("s149999").ranked == ["K"]
 }
+
+test "a large table loads from text in moments, wherever its letter groups differ" {
+  set_time_limit(60s)
+  (start, end) = each(("van", ""), ("s", "son"))
+  lines = List.filled_by(200_000, i => "{start}{i}{end} | ^ | $ | K")
+  expect Rules.parse(lines.join("\n")).keys("{start}199999{end}").ranked == ["K"]
+}
