@@ -11,11 +11,16 @@ pub type Rulebook {
   entries: List<Entry>,
   // The positions in `entries` of the rules that start with each letter, in order.
   by_initial: Map<Char, List<Size>>,
+  // The same for each whole letter group, so that a new rule is only compared with its rivals.
+  by_group: Map<List<Char>, List<Size>>,
   // Every letter that a rule names. These keep their accents.
   alphabet: Alphabet,
 }
   claim every _, indexes in @by_initial {
     (every index in indexes { index < @entries.size }) and is_rising(indexes)
+  }
+  claim every _, indexes in @by_group {
+    every index in indexes { index < @entries.size }
   }
   claim every index, entry in @entries {
     @by_initial.get(entry.group[0]) is some(indexes) and indexes.has(index)
@@ -25,7 +30,7 @@ pub type Rulebook {
 pub data Step { start: Size, end: Size, sounds: List<Sound> }
 
 pub fn Rulebook.new() -> Rulebook {
-  Rulebook { entries: [], by_initial: Map(), alphabet: Alphabet.new() }
+  Rulebook { entries: [], by_initial: Map(), by_group: Map(), alphabet: Alphabet.new() }
 }
 
 pub fn Rulebook.add(edit self, rule: Rule) fails Problem {
@@ -40,11 +45,12 @@ pub fn Rulebook.add(edit self, rule: Rule) fails Problem {
   entry = compile(rule)
 
   // Someone who writes a row for each language expects a branch, and would lose all but the first.
-  if @starting_with(entry.group[0]).any(index => @entries[index].hides(entry)) { fail :never_used }
+  if @with_group(entry.group).any(index => @entries[index].hides(entry)) { fail :never_used }
 
   @alphabet.add(entry.group)
   for spelling in entry.before.spellings() + entry.after.spellings() { @alphabet.add(spelling) }
   @by_initial.get_or_insert(entry.group[0], []).push(@entries.size)
+  @by_group.get_or_insert(entry.group, []).push(@entries.size)
   @entries.push(entry)
 }
 
@@ -84,6 +90,10 @@ fn Entry.fits(self, name: [Char], at: Size) -> Bool {
 
 fn Rulebook.starting_with(self, letter: Char) -> [Size] {
   if @by_initial.get(letter) is some(indexes) { indexes[..] } else { [] }
+}
+
+fn Rulebook.with_group(self, group: [Char]) -> [Size] {
+  if @by_group.get(group) is some(indexes) { indexes[..] } else { [] }
 }
 
 // Whether every rule has a sound that suits the language.
