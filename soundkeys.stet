@@ -75,6 +75,8 @@ pub fn Rules.parse(text: Str) -> Rules fails InvalidRule {
     {
       if rows.parse(line) is some(parsed) { book.add(parsed) }
     } catch problem {
+      // Stating this here keeps the proof quick.
+      prove ends_badly(lines[..index + 1])
       fail InvalidRule { row: index + 1, problem }
     }
   }
