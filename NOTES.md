@@ -4,6 +4,11 @@
 - **What makes language tags incompatible?** Decided: a sound lists the languages that it can occur in, and an untagged sound occurs in all. A key needs one language that all of its sounds share.
 - **Is a space punctuation?** Decided: yes. Otherwise "Smith-Jones" couldn't have the keys of both "SmithJones" and "Smith Jones". A caller who wants keys for each word splits the name first.
 - **How are keys ranked?** Decided: a rule lists its likeliest sound first, and keys that stay closest to those come first.
+- **Does a named letter keep its accent under a second one?** Built: no. A table that names ê reads Nguyễn with a plain e, unless it names ễ too. Reading it as ê would spare a Vietnamese table a row for each tone, and would change stored keys.
+- **Is the Arabic tatweel punctuation?** Built: no, since Unicode calls it a letter. It only stretches a word, but محمـــد and محمد get different keys. Ignoring it would join them.
+- **Are vowel signs accents?** Built: yes, unless the table names them. So the English rules give राम and रोम the same key.
+- **Should a name that gets no key be an error?** Built: no. If a table leaves it no language, as a misspelled tag can, the result is empty, just as for a blank name.
+- **Should long names and extreme tables be refused?** Built: no, the caller limits them. README.md has the costs.
 
 ## Rules that must always hold
 1. Capitals and punctuation never change a name's keys.
@@ -25,6 +30,7 @@
 - Symbols, invisible characters, and apostrophes that Unicode counts as letters, such as the ʻokina and the saltillo, are ignored like punctuation.
 - An accent that stands alone isn't a letter, even in a form that Unicode counts as one, such as the half-width voicing mark of katakana.
 - Where Unicode has no one character for an accented letter, such as ẹ́, a table that names it sees two letters: ẹ and then the accent. An accent or a vowel sign that a table names by itself is kept after any letter.
+- In a set, an accent belongs to the letter before it, and a vowel sign is a member of its own.
 - Letters and digits that stand for themselves are merged like any other sound, so 55 gives 5.
 - A name whose letters are all silent has the empty key. That can't happen with the English rules.
 - The longest rule is chosen before languages are considered. A shorter one isn't tried if the longest has no compatible sound.

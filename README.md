@@ -49,23 +49,25 @@ Capitals, punctuation and spaces are ignored, so "O'Neill Smith" is read as "one
 - **Rank.** A rule's first sound costs 0, its second 1, and so on, and the key with the lowest total comes first. A tie goes to the one with the likelier sound at the last place where they differ.
 - **Accents** are dropped, and ø, ł, æ and the like become o, l and ae, except in a letter that your table names. If you name ü anywhere, it's a letter of its own everywhere, so give it a rule.
 
-The English rules take about 3 microseconds for a typical name. Time and memory grow with the name's length times the limit, and not with the number of pronunciations. A million letters that branch all the way take 10 seconds and 1.5 GB, so limit the length of names from strangers.
+The English rules take about 3 microseconds for a typical name. Time and memory grow with the name's length times the limit, and not with the number of pronunciations. A million letters that branch all the way take about 20 seconds and 1.4 GB, so limit the length of names from strangers.
+
+Limit their tables too. Each of a table's languages is searched by itself, and time grows with the square of the number of sounds or tags in a rule: with 300 sounds, a name of 100 letters takes 15 seconds. A table of 300,000 surnames loads in under a second, and then takes 2 ms for each name.
 
 ## What's proved
 These hold for every table, name and limit. The claims are in soundkeys.stet, and on `split` in src/rulebook.stet. They take Stet's std and unicode packages on trust.
 - **Capitals and punctuation.** Two names have the same keys if they differ only in punctuation, symbols and spaces, or if their letters, accents and digits are the same after Unicode's case folding. Which letters a name is read as is only tested.
 - **The right rule.** Those letters are split from start to end. Each part uses the longest rule whose letters and contexts fit there, and the first of several that are as long. A letter that no rule fits stands for itself. Reading a context's patterns from their text is only tested.
-- **One language.** Each key is made of one sound from each part, those sounds share a language, and a run of one sound is merged.
+- **One language.** Each key is made of one sound from each part, those sounds share a language, and a run of one sound is merged. Which tags name the same language is only tested.
 - **The best keys.** The keys are distinct, within the limit, and the best that there are, in the order given under Rank.
 - **Cuts.** A result says that it was cut off exactly when the name has a key that it leaves out, and then it's full. A name that's read as no letters has no keys.
-- **Your table.** `Rules.new` and `Rules.parse` keep all of its rules in order, with each rule's sounds in order. The row that they refuse is malformed, or could never be used. Reading a line's columns, and that bad rows are refused, is only tested.
+- **Your table.** `Rules.new` and `Rules.parse` keep all of its rules in order, with each rule's sounds in order. A row that they can read is only refused if it has no letters, no sounds or a blank tag, or could never be used. Which rows can be read, what they're read as, and that bad ones are refused, is only tested.
 - **English.** The English rules give a key to every name that's read as at least one letter.
 - **No panics.** None of the calls panics or runs forever, though one can run out of memory. `stet add` checks that nothing panics, which can take a minute or two.
 
 ## What's only tested
 - Which characters count as letters, accents and digits, and that a capital counts whenever its small letter does. This is tried on every letter, punctuation mark and symbol in Unicode.
 - Dropping accents, keeping those that a table names, and treating the Turkish ı and İ as i.
-- Reading tables and contexts, and refusing bad rules. Generated tables, as lists and as text, are compared with a model that follows every pronunciation.
-- That the English rules never give an empty key, join some 70 groups of spellings, and keep some 40 common names apart.
+- Splitting a table into lines, reading its rows and contexts, and refusing bad rules. Generated tables, as lists and as text, are compared with a model that follows every pronunciation.
+- That the English rules never give an empty key, join some 70 groups of spellings, find a name whose consonant is doubled, and keep some 40 common names apart.
 - That the English keys don't change. tests/stored_keys.tests has a name for every row, and a digest of the table.
-- That the default limit is 8, and that a long name doesn't have all of its pronunciations tried.
+- That the default limit is 8, that a long name doesn't have all of its pronunciations tried, and that a large table loads quickly.
