@@ -51,7 +51,10 @@ pub fn Rules.new(rules: [Rule]) -> Rules fails InvalidRule {
   for index, each_rule in rules {
     invariant book.holds(rules[..index])
 
-    book.add(each_rule) catch problem { fail InvalidRule { row: index + 1, problem } }
+    book.add(each_rule) catch problem {
+      proof shows_bad(book, each_rule, rules[..index])
+      fail InvalidRule { row: index + 1, problem }
+    }
   }
 
   Rules { book }
@@ -72,11 +75,10 @@ pub fn Rules.parse(text: Str) -> Rules fails InvalidRule {
   for index, line in lines {
     invariant book.holds(rules_in(lines[..index]))
 
-    {
-      if rows.parse(line) is some(parsed) { book.add(parsed) }
-    } catch problem {
-      // Stating this here keeps the proof quick.
-      prove ends_badly(lines[..index + 1])
+    row = rows.parse(line) catch problem { fail InvalidRule { row: index + 1, problem } }
+    parsed = row else continue
+    book.add(parsed) catch problem {
+      proof shows_bad(book, parsed, rules_in(lines[..index]))
       fail InvalidRule { row: index + 1, problem }
     }
   }
@@ -168,6 +170,13 @@ spec fn ends_badly(lines: [Str]) -> Bool {
 
 // Whether a rule makes no sense, or could never be used after the earlier ones.
 spec fn is_bad(refused: Rule, earlier: [Rule]) -> Bool {
+  opaque
   not rulebook.is_well_formed(refused)
     or any book: Rulebook { book.holds(earlier) and book.never_uses(refused) }
+}
+
+// Naming the book that refused a rule spares the prover a long search for one.
+proof fn shows_bad(book: Rulebook, refused: Rule, earlier: [Rule]) {
+  require book.holds(earlier), not rulebook.is_well_formed(refused) or book.never_uses(refused)
+  claim is_bad(refused, earlier)
 }
