@@ -49,6 +49,7 @@ pub fn Rules.new(rules: [Rule]) -> Rules fails InvalidRule {
 
   var book = Rulebook.new()
   for index, each_rule in rules {
+    // The book has the earlier rules, so those are what a refused one lost to.
     invariant book.holds(rules[..index])
 
     book.add(each_rule) catch problem {
