@@ -22,7 +22,7 @@ Store each name under all of its keys, and look up all the keys of the name that
 | `Rules.new(rules)` | The same, from a list such as `[Rule { letters: "w", sounds: [Sound { symbols: "V", languages: ["german"] }] }]`. |
 | `rules.keys(name, limit = 8)` | Returns `ranked`, the best keys, and `is_cut_off`, which says whether there were more. The limit is at least 1. |
 
-Capitals, punctuation and spaces are ignored, so "O'Neill Smith" is read as "oneillsmith". To find someone by one of their names, get keys for each word. A name with no letters or digits has no keys.
+Capitals, punctuation, spaces and the Arabic tatweel are ignored, so "O'Neill Smith" is read as "oneillsmith". To find someone by one of their names, get keys for each word. A name with no letters or digits has no keys.
 
 ## Your own rules
     import names/soundkeys { Rules }

@@ -131,7 +131,7 @@ pub proof fn capitals_are_ignored(rules: Rules, a: Str, b: Str, limit: Limit) {
   letters.only_essence_counts(a, b)
 }
 
-// Names have the same keys if they differ only in punctuation, symbols and spaces.
+// Names have the same keys if they differ only in punctuation, symbols, spaces and tatweels.
 pub proof fn punctuation_is_ignored(rules: Rules, a: Str, b: Str, limit: Limit) {
   require letters.unpunctuated(a.char_list()) == letters.unpunctuated(b.char_list())
   claim if rules.keys(a, limit) returns of_a and rules.keys(b, limit) returns of_b { of_a == of_b }

@@ -4,6 +4,9 @@ import unicode
 const dotless_i: Char = '\u{131}'
 const dot_above: Char = '\u{307}'
 
+// Unicode files the Arabic tatweel under letters, but it only stretches a word.
+const tatweel: Char = '\u{640}'
+
 // Returns the letters and digits of a text in lower case, with each accent joined to its letter.
 pub fn fold(text: Str) -> List<Char> {
   stripped = if text.is_ascii() { strip_ascii(text) } else { strip_unicode(text) }
@@ -99,7 +102,7 @@ fn normalize(stripped: Str) -> List<Char> {
 fn is_spelling(c: Char) -> Bool {
   claim if is_punctuation(c) { not result }
 
-  if is_apostrophe(c) or unicode.is_default_ignorable(c) { return false }
+  if c == tatweel or is_apostrophe(c) or unicode.is_default_ignorable(c) { return false }
   match unicode.category(c) {
     :uppercase_letter | :lowercase_letter | :titlecase_letter => true
     :modifier_letter | :other_letter => true
@@ -185,8 +188,10 @@ pub spec fn essence(text: Str) -> [u8] {
 
 pub spec fn unpunctuated(chars: [Char]) -> [Char] { chars.filter(c => not is_punctuation(c)) }
 
-// Whether Unicode calls a character punctuation, a symbol, a space or a control character.
+// Whether a character is the tatweel, or Unicode calls it punctuation, a symbol, a space or a
+// control character.
 spec fn is_punctuation(c: Char) -> Bool {
+  if c == '\u{640}' { return true }
   match unicode.category(c) {
     :connector_punctuation | :dash_punctuation | :open_punctuation | :close_punctuation => true
     :initial_punctuation | :final_punctuation | :other_punctuation => true

@@ -1,6 +1,6 @@
 // What counts in a name's spelling and what doesn't, as a caller sees it.
 import random
-import soundkeys { Rule, Rules, Sound, english }
+import soundkeys { InvalidRule, Rule, Rules, Sound, english }
 import unicode
 
 // With no rules, each letter stands for itself, so a key shows just what was read.
@@ -28,15 +28,52 @@ test "an invisible character is ignored, even if Unicode counts it as a letter o
   expect english.keys(invisible).ranked == []
 }
 
+test "a tatweel is ignored" {
+  expect english.keys(each("محمـــد", "محمد")).ranked == ["محمد"]
+  expect english.keys("Smith\u{640}").ranked == ["SMA0", "SMAT"]
+
+  blank = english.keys("\u{640}\u{640}\u{640}")
+  expect blank.ranked == [] and not blank.is_cut_off
+}
+
+test "a mark that makes a sound longer is still a letter" {
+  expect english.keys("ユーキ").ranked == ["ユーキ"] and english.keys("ユキ").ranked == ["ユキ"]
+}
+
+// The characters that are a tatweel with accents on it.
+const accented_tatweels = "\u{fcf2}\u{fcf3}\u{fcf4}\u{fe71}\u{fe77}\u{fe79}\u{fe7b}\u{fe7d}\u{fe7f}"
+
+test "a tatweel inside a character is ignored, and its accents go to the letter before it" {
+  for c in accented_tatweels.chars {
+    accented = "ب" + unicode.nfkd("{c}").trim_prefix("\u{640}")
+    expect read_as("ب{c}د") == "بد"
+    expect Rules.parse("{accented} | | | B").keys("ب{c}د").ranked == ["Bد"]
+  }
+}
+
+test "a rule with a tatweel is refused" {
+  expect Rules.parse("مـح | | | M") fails InvalidRule { row: 1, problem: :bad_letters }
+
+  for c in "\u{640}{accented_tatweels}".chars {
+    expect Rules.parse("a{c} | | | A") fails InvalidRule { row: 1, problem: :bad_letters }
+    for context in ["{c}", "b{c}", "[b{c}]", "[^{c}]"] {
+      expect Rules.parse("a | {context} | | A") fails InvalidRule { row: 1, problem: :bad_before }
+      expect Rules.parse("a | | {context} | A") fails InvalidRule { row: 1, problem: :bad_after }
+    }
+  }
+}
+
 test "digits and numerals of every kind count" {
   expect read_as("7 \u{667} \u{3007} \u{bf0}") == "7\u{667}\u{3007}\u{bf0}"
 }
 
-// Unicode files these under letters too, but each is an apostrophe, an accent or invisible.
+// Unicode files these under letters too, but each is an apostrophe, an accent, a tatweel or
+// invisible.
 fn is_only_called_a_letter(code: Int) -> Bool {
   match code {
     0x2b9..=0x2df | 0x2ee | 0x374 | 0x7f4 | 0x7f5 | 0xa78b | 0xa78c | 0x10781 | 0x10782 => true
     0xfc5e..=0xfc63 | 0xff9e | 0xff9f => true
+    0x640 | 0xfcf2..=0xfcf4 | 0xfe71 | 0xfe77 | 0xfe79 | 0xfe7b | 0xfe7d | 0xfe7f => true
     0xfe70..=0xfe7e => code % 2 == 0
     0x115f | 0x1160 | 0x3164 | 0xffa0 => true
     else => false
@@ -129,6 +166,7 @@ const punctuation: List<Text> = [
   "\u{2bc}",
   "\u{a0}",
   "™",
+  "\u{640}",
 ]
 
 test "capitals and punctuation never affect the keys, wherever they are" (seed: u32) {
