@@ -88,11 +88,13 @@ fn strip_unicode(text: Str) -> Text {
 fn normalize(stripped: Str) -> List<Char> {
   // Decomposing can uncover more capitals and punctuation, as it does in ᴬ and ŀ.
   decomposed = unicode.fold_full(unicode.nfkd(stripped))
-  var letters = List<Char>()
+  var letters = List<Char>(), is_on_i = false
   for c in decomposed.chars {
     // Turkish pairs I with ı, and İ with i, so all four have to be one letter.
-    if not is_spelling(c) or (c == dot_above and letters.last() == 'i') { continue }
-    letters.push(if c == dotless_i { 'i' } else { c })
+    if not is_spelling(c) or (c == dot_above and is_on_i) { continue }
+    letter = if c == dotless_i { 'i' } else { c }
+    is_on_i = letter == 'i' or (is_on_i and is_mark(letter))
+    letters.push(letter)
   }
 
   unicode.nfc(Text.from_chars(letters)).char_list()

@@ -142,6 +142,13 @@ test "an accent that the table names by itself is kept on every letter" {
   expect Rules.parse(row).keys("éq\u{301}").ranked == ["e\u{301}q\u{301}"]
 }
 
+test "another accent doesn't turn the dot of İ into an accent" {
+  rules = Rules.parse("\u{307} | | | DOT")
+  expect rules.keys(each("İz", "İ\u{323}z", "i\u{301}\u{307}z", "ı\u{323}\u{307}z")).ranked
+    == ["iz"]
+  expect rules.keys("İż").ranked == ["izDOT"]
+}
+
 test "a context can tell an accented letter from a plain one" {
   rules = Rules.parse("g | | é | J\ng | ö | | Y\ng | | | G")
   expect ["gé", "ge", "ög", "og"].map(name => rules.keys(name).ranked.join(" "))
