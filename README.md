@@ -47,7 +47,7 @@ Capitals, punctuation, spaces and the Arabic tatweel are ignored, so "O'Neill Sm
 - **Sounds** have commas between them, and `-` is silence. Each character is one sound, so `KS` is two. A run of one sound is merged, even across silent letters.
 - **Languages** follow a sound in parentheses. A sound with none suits all. A key needs one language that all of its sounds share, which is why there's no `JaKVaS` above. If your table leaves a name no such language, it has no keys.
 - **Rank.** A rule's first sound costs 0, its second 1, and so on, and the key with the lowest total comes first. A tie goes to the one with the likelier sound at the last place where they differ.
-- **Accents** are dropped, and ø, ł, æ and the like become o, l and ae, except in a letter that your table names. If you name ü anywhere, it's a letter of its own everywhere, so give it a rule.
+- **Accents** are dropped, and ø, ł, æ and the like become o, l and ae, except in a letter that your table names. If you name ü anywhere, it's a letter of its own everywhere, so give it a rule. It also stands for ü with further accents, so a row for ê serves ế, ễ and ệ too. If you name several such letters, the one that keeps the most accents wins, and in a tie, the one whose accents come first in Unicode's decomposition, as the dot of ệ comes before its circumflex. An accent that you name by itself is kept after any letter.
 
 The English rules take about 3 microseconds for a typical name. Time and memory grow with the name's length times the limit, and not with the number of pronunciations. A million letters that branch all the way take about 20 seconds and 1.4 GB, so limit the length of names from strangers.
 
