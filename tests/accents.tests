@@ -1,5 +1,6 @@
 // Which of a table's letters a letter with accents is read as.
-import soundkeys { Rules }
+import random { Rng }
+import soundkeys { Rule, Rules, Sound, english }
 import unicode
 
 // A name's keys under a table whose rows have semicolons between them. They mustn't depend on the
@@ -81,4 +82,136 @@ test keys_under {
 
 test "the iota subscript is the letter that its capital is" {
   expect keys_under("ά | | | A", each("ᾴ", "ΆΙ")) == "Aι"
+}
+
+// A table that names these letters, and has no rule that fits a name without an x. So a key shows
+// just what was read.
+fn naming(letters: [Text]) -> Rules {
+  Rules.new([Rule { letters: "x", after: letters.join(" "), sounds: [Sound { symbols: "X" }] }])
+}
+
+// Some of the options, in any order, and perhaps more than once.
+fn some_of(edit rng: Rng, options: Str, at_most: Int) -> Text {
+  chars = options.char_list()
+  Text.from_chars(List.filled_by(rng.below(at_most + 1), _ => chars[rng.below(chars.size)]))
+}
+
+// Every way to keep some of the accents, with the most first, and then the earliest.
+fn selections(accents: [Char]) -> List<List<Char>> {
+  [first, ..] = accents else return [[]]
+  rest = selections(accents[1..])
+  (rest.map(kept => [first] + kept) + rest).sorted_by(kept => -kept.size)
+}
+
+// A slow model of how one letter is read. `alone` has the accents that are named by themselves.
+fn modeled(letter: Str, written: [Text], alone: Str) -> Text {
+  // A table that names ẹ́ names ẹ too.
+  var named = List<Text>()
+  for whole in written {
+    chars = unicode.nfc(whole).char_list()
+    for size in 1..=chars.size { named.push(Text.from_chars(chars[..size])) }
+  }
+
+  parts = unicode.nfd(letter).char_list()
+  for kept in selections(parts[1..]) {
+    wanted = [parts[0]] + kept
+    same = named.filter(one => unicode.nfd(one).char_list().sorted() == wanted.sorted())
+    closest = same.min_by(one => one != unicode.nfc(Text.from_chars(wanted))) else continue
+    var others = copy parts[1..]
+    for accent in kept { others.remove(others.find(accent) else never) }
+    return closest + Text.from_chars(others.filter(accent => alone.contains("{accent}")))
+  }
+
+  // With no such letter, an accent stays if it's named by itself, or right after the last that did.
+  in_table = unicode.nfd(written.join("") + alone)
+  relevant = parts[1..].filter(accent => in_table.contains("{accent}"))
+  var read = copy parts[..1]
+  for c in unicode.nfc(Text.from_chars(read + relevant)).chars {
+    for accent in unicode.nfd("{c}").char_list().filter(part => part != parts[0]) {
+      pair = "{read[read.size - 1]}{accent}"
+      if alone.contains("{accent}") or named.any(one => one.contains(pair)) { read.push(accent) }
+    }
+  }
+
+  Text.from_chars(read)
+}
+
+test "a letter is read as the model reads it, however it's typed" (seed: u32) {
+  set_time_limit(120s)
+  var rng = random.new(seed)
+
+  // A horn, a dot below, and three that stack above, so that their order matters.
+  accents = "\u{31b}\u{323}\u{301}\u{302}\u{303}"
+  bases = ["e", "o", "q"]
+  written = List.filled_by(8, i => bases[i % 3] + some_of(edit rng, accents, 3))
+  alone = some_of(edit rng, accents, 2)
+  rules = naming(written + alone.char_list().map(accent => "{accent}"))
+  for i in 0..30 {
+    letter = bases[i % 3] + some_of(edit rng, accents, 5)
+    var expected = modeled(letter, written, alone).char_list()
+    expected.dedup()
+    for typed in [letter, unicode.nfc(letter), unicode.nfd(letter), unicode.upper(letter)] {
+      expect (written, alone, typed, rules.keys(typed).ranked)
+        == (written, alone, typed, [Text.from_chars(expected)])
+    }
+  }
+}
+
+// Letters and marks that compose, reorder or fold in unusual ways, a script or two at a time.
+const scripts: List<(Text, Text)> = [
+  ("eoqêệơ", "\u{31b}\u{323}\u{329}\u{301}\u{302}\u{303}\u{20dd}"),
+  ("iİıøǿæßα", "\u{307}\u{323}\u{301}\u{308}\u{20dd}"),
+  ("কড", "\u{9bc}\u{9be}\u{9bf}\u{9c7}\u{9cb}\u{9cd}\u{982}"),
+  ("ㄱㅏ가각かが", "\u{3099}\u{302e}\u{301}"),
+  ("باآ", "\u{64e}\u{650}\u{651}\u{653}\u{654}"),
+]
+
+// A table's letter groups, and some names that have much in common with them.
+fn random_spellings(edit rng: Rng, letters: Str, marks: Str) -> (List<Text>, List<Text>) {
+  groups =
+    List.filled_by(rng.below(6), _ => some_of(edit rng, letters, 1) + some_of(edit rng, marks, 3))
+  names = List.filled_by(5, _ => {
+    start = some_of(edit rng, letters + marks, 3)
+    start + (rng.choice(groups) else "") + some_of(edit rng, letters + marks, 3)
+  })
+
+  (groups.filter(group => group != ""), names)
+}
+
+// The name with a character added, in each place where one can go.
+fn with_added(name: Str, added: Char) -> List<Text> {
+  chars = unicode.nfd(name).char_list()
+  List.filled_by(chars.size + 1, at => Text.from_chars(chars[..at] + [added] + chars[at..]))
+}
+
+test "adding a tatweel, or an accent that the table doesn't have, never changes the keys" (
+  seed: u32,
+) {
+  set_time_limit(120s)
+  var rng = random.new(seed)
+  for (letters, marks) in scripts {
+    (groups, names) = random_spellings(edit rng, letters, marks)
+    rules = naming(groups)
+    in_table = unicode.nfd(groups.join(""))
+    for added in unicode.nfd("\u{640}{marks}").chars {
+      for name in names {
+        for longer in with_added(name, added) {
+          expect english.keys(longer) == english.keys(name)
+          if in_table.contains("{added}") { continue }
+          expect (groups, longer, rules.keys(longer)) == (groups, longer, rules.keys(name))
+        }
+      }
+    }
+  }
+}
+
+test "a row still fits its own spelling, whatever else the table names" (seed: u32) {
+  var rng = random.new(seed)
+  for (letters, marks) in scripts {
+    (groups, _) = random_spellings(edit rng, letters, marks)
+    for group in groups {
+      rules = Rules.parse("{group} | | | FITS\nx | | {groups.join(" ")} | X")
+      expect (groups, group, rules.keys(group).ranked) == (groups, group, ["FITS"])
+    }
+  }
 }
