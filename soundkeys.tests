@@ -112,6 +112,25 @@ test "a rule for Catalan's ŀl is refused like one for l·l, and doesn't take ov
   }
 }
 
+test "a tab separates a context's patterns" {
+  rules = Rules.parse("a | | b\tc | A")
+  expect ["ab", "ac", "ad"].map(name => rules.keys(name).ranked) == [["Ab"], ["Ac"], ["ad"]]
+}
+
+test "a sound with a tab or a no-break space in it is refused" {
+  expect Rules.parse("a | | | S{each("\t", "\u{a0}")}K") fails InvalidRule {
+    row: 1,
+    problem: :bad_sound,
+  }
+}
+
+test "only a lone hyphen is silence" {
+  symbols = each("-K", "K-", "K-S")
+  expect Rules.parse("a | | | {symbols}").keys("ab").ranked == ["{symbols}b"]
+  expect Rules.parse("a | | | --").keys("ab").ranked == ["-b"]
+  expect Rules.parse("a | | | -").keys("ab").ranked == ["b"]
+}
+
 fn refusal(line: Str) -> Text {
   _ = Rules.parse(line) catch e { return "{e.problem}" }
   "accepted"
