@@ -43,7 +43,7 @@ Capitals, punctuation, spaces and the Arabic tatweel are ignored, so "O'Neill Sm
     }
 
 - **Letters.** The name is read from left to right. At each position, the rule with the longest letter group whose contexts fit is used, and in a tie, the first. A letter or digit that no rule fits stands for itself, like the a above.
-- **Contexts** are patterns with spaces between them, any of which may fit. A pattern has letters, `[aei]` for one of some letters, `[^aei]` for any other letter, `^` for the start of the name and `$` for its end. An empty context always fits. A letter that's read as two, such as ß or ẹ́, can't go in brackets, so give it a pattern of its own, as in `[hk] ß`.
+- **Contexts** are patterns with any white space between them, any of which may fit. A pattern has letters, `[aei]` for one of some letters, `[^aei]` for any other letter, `^` for the start of the name and `$` for its end. An empty context always fits. A letter that's read as two, such as ß or ẹ́, can't go in brackets, so give it a pattern of its own, as in `[hk] ß`.
 - **Sounds** have commas between them, and `-` is silence. Each character is one sound, so `KS` is two. A run of one sound is merged, even across silent letters.
 - **Languages** follow a sound in parentheses. A sound with none suits all. A key needs one language that all of its sounds share, which is why there's no `JaKVaS` above. If your table leaves a name no such language, it has no keys.
 - **Rank.** A rule's first sound costs 0, its second 1, and so on, and the key with the lowest total comes first. A tie goes to the one with the likelier sound at the last place where they differ.

@@ -1,7 +1,8 @@
 // A context says which letters have to stand before or after a rule's letter group.
 //
-// It's written as patterns with spaces between them, and fits if any of them does. A pattern is
-// made of letters, sets such as [aeiou] or [^aeiou], and ^ or $ for the start or end of the name.
+// It's written as patterns with white space between them, and fits if any of them does. A pattern
+// is made of letters, sets such as [aeiou] or [^aeiou], and ^ or $ for the name's start or end.
+import unicode
 import ./letters
 
 pub type Side = before | after
@@ -18,7 +19,7 @@ pub data Context { patterns: List<Pattern> }
 // Returns none if the text isn't a context for that side.
 pub fn parse(text: Str, side: Side) -> Context? {
   var patterns = List<Pattern>()
-  for word in text.words() { patterns.push(try parse_pattern(word, side)) }
+  for word in unicode.words(text) { patterns.push(try parse_pattern(word, side)) }
   Context { patterns }
 }
 

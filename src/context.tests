@@ -42,6 +42,15 @@ test fits_right {
   "[u\u{308}ö]", "u" => false
 }
 
+test "any white space separates patterns" {
+  for code in 0..=0x3000 {
+    c = Char.of(u32(code)) else never
+    if not c.is_space() { continue }
+    fits = ["b", "c", "d"].map(side => fits_left("b{c}c", side) and fits_right("b{c}{c}c", side))
+    expect (code, fits) == (code, [true, true, false])
+  }
+}
+
 test "a malformed context is refused" {
   text = each("[ab", "ab]", "[]", "[^]", "[^^a]", "[a[b]]", "[a-z]", "a,b", "o'", "a^", "$a")
   expect parse(text, each(Side.all)) is none
