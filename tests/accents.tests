@@ -53,6 +53,9 @@ test keys_under {
   "ó | | | O", "Ǿ"                                        => "o"
   "가 | | | GA", "가\u{301}각"                            => "GA\u{1100}\u{1161}\u{11a8}"
 
+  // An accent doesn't come between the parts of a syllable.
+  "가 | | | GA", "ㄱ\u{301}ㅏ"                            => "GA"
+
   // A letter may be named by a context, or inside a group.
   "t | ê | | T", "Việt"                                   => "viêT"
   "t | [êô] | | T", "Việt"                                => "viêT"
@@ -69,6 +72,9 @@ test keys_under {
   "ب | | | B; \u{64e}\u{651} | | | WA", "ب\u{651}\u{64e}" => "BWA"
   "ב\u{5bc} | | | B; \u{5b8} | | | A", "ב\u{5b8}\u{5bc}"  => "BA"
 
+  // A letter is named even if each of its characters already was.
+  "e | | | E; \u{329} | | | L; e\u{329} | | | X; ê | | | C", "ê\u{329}" => "X"
+
   // The accents of another letter aren't kept, even after one that's named by itself.
   "q\u{323}\u{301} | | | Q; z\u{323} | | | Z", "z\u{323}\u{301}" => "Z"
   "q\u{304}\u{301} | | | Q; \u{304} | | | L; e | | | E", "ḗ" => "EL"
@@ -77,7 +83,14 @@ test keys_under {
   "सं | | | SAN; \u{93f} | | | I; \u{902} | | | N", "सिंह"  => "सINह"
   "किं | | | KIN; \u{93f} | | | I", "किं"                   => "KIN"
   "ক | | | K; \u{9c7} | | | E; \u{9be} | | | A; \u{9cb} | | | O", "কোকেকা" => "KOKEKA"
+  "ড | | | D; \u{9bc}\u{9cb} | | | RO", "ড\u{9bc}\u{9cb}" => "DRO"
   "কো | | | KO", "কোকে"                                   => "KOক"
+}
+
+test "a letter under a great many accents is read in moments" {
+  set_time_limit(30s)
+  name = "e" + "\u{301}\u{323}\u{302}".repeat(30_000)
+  expect Rules.parse("ê | | | E\né | | | A\nệ | | | X").keys(name).ranked == ["X"]
 }
 
 test "the iota subscript is the letter that its capital is" {
