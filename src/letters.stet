@@ -157,6 +157,8 @@ pub fn Alphabet.add(edit self, spelling: [Char]) {
 
   for letter in split_before(spelling, c => not is_mark(c)) {
     [first, ..] = letter else continue
+    if letter.size == 1 and @letters.has(first) { continue }
+
     @letters.add(first)
     @accents.extend(accents_of(letter))
     if not is_mark(first) {
@@ -232,30 +234,28 @@ fn Alphabet.closest_to(self, letter: [Char]) -> Reading? {
 // Uses as many of the named letter's characters as there are accents for, since a table that names
 // ẹ́ names ẹ too. It returns none if that isn't even one.
 fn read_as(named: [Char], base: Char, accents: [Char]) -> Reading? {
-  var used = List<Char>(), left: List<Char?> = accents.map(accent => some(accent))
+  // The positions of each accent, with the earliest on top.
+  var free = Map<Char, List<Size>>()
+  for at, accent in reverse accents { free.get_or_insert(accent, []).push(at) }
+
+  var used = List<Char>(), taken = Set<Size>()
   for c in named {
-    left = crossed_out(left, accents_of([c])) else break
+    wanted = accents_of([c])
+    found = wanted.filter_map(accent => free.get_or_insert(accent, []).pop())
+    if found.size < wanted.size { break }
+    taken.extend(found)
     used.push(c)
   }
 
   if used.is_empty() { return none }
 
-  is_other = left.map(accent => accent is not none)
   var kept: List<Char> = [base], others = List<Char>()
   for at, accent in accents {
-    if is_other[at] { others.push(accent) } else { kept.push(accent) }
+    if taken.has(at) { kept.push(accent) } else { others.push(accent) }
   }
 
+  is_other = List.filled_by(accents.size, at => not taken.has(at))
   Reading { is_restacked: used != composed(kept), named: used, others, is_other }
-}
-
-// Returns none if one of the wanted accents isn't left.
-fn crossed_out(left: [Char?], wanted: [Char]) -> List<Char?>? {
-  claim if result is some(rest) { rest.size == left.size }
-
-  var rest = copy left
-  for accent in wanted { rest[try rest.find(accent)] = none }
-  rest
 }
 
 // Keeps what's in `letters` or ends one of the `pairs`, and gives the rest its plain form.

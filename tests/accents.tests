@@ -89,8 +89,9 @@ test keys_under {
 
 test "a letter under a great many accents is read in moments" {
   set_time_limit(30s)
-  name = "e" + "\u{301}\u{323}\u{302}".repeat(30_000)
+  name = "e" + "\u{301}\u{323}\u{302}".repeat(100_000)
   expect Rules.parse("ê | | | E\né | | | A\nệ | | | X").keys(name).ranked == ["X"]
+  expect Rules.parse("{name} | | | Z").keys(name).ranked == ["Z"]
 }
 
 test "the iota subscript is the letter that its capital is" {
