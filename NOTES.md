@@ -38,6 +38,7 @@ These fill in the details.
 - An accent that stands alone isn't a letter, even in a form that Unicode counts as one, such as the half-width voicing mark of katakana.
 - Where Unicode has no one character for an accented letter, such as ẹ́, a table that names it sees two letters: ẹ and then the accent. So it names ẹ too.
 - An accent or a vowel sign that a table names by itself is kept after any letter. Such a vowel sign ends the letter before it, so a table that names सं and ि doesn't find सं in सिंह.
+- An accent that's typed after Greek's iota subscript goes on the ι, as it does in capitals.
 - A named letter's accents may be stacked in another order in the name, so a table that names ǖ reads ṻ as ǖ, unless it names ṻ too.
 - In a set, an accent belongs to the letter before it, and a vowel sign is a member of its own.
 - Letters and digits that stand for themselves are merged like any other sound, so 55 gives 5.

@@ -55,7 +55,7 @@ Limit their tables too. Each of a table's languages is searched by itself, and t
 
 ## What's proved
 These hold for every table, name and limit. The claims are in soundkeys.stet, and on `split` in src/rulebook.stet. They take Stet's std and unicode packages on trust.
-- **Capitals and punctuation.** Two names have the same keys if they differ only in punctuation, symbols and spaces, or if their letters, accents and digits are the same after Unicode's case folding. Which letters a name is read as is only tested.
+- **Capitals and punctuation.** Two names have the same keys if they differ only in punctuation, symbols, spaces and tatweels (U+0640), or if their letters, accents and digits are the same after Unicode's case folding. Which letters a name is read as is only tested.
 - **The right rule.** Those letters are split from start to end. Each part uses the longest rule whose letters and contexts fit there, and the first of several that are as long. A letter that no rule fits stands for itself. Reading a context's patterns from their text is only tested.
 - **One language.** Each key is made of one sound from each part, those sounds share a language, and a run of one sound is merged. Which tags name the same language is only tested.
 - **The best keys.** The keys are distinct, within the limit, and the best that there are, in the order given under Rank.
@@ -66,7 +66,9 @@ These hold for every table, name and limit. The claims are in soundkeys.stet, an
 
 ## What's only tested
 - Which characters count as letters, accents and digits, and that a capital counts whenever its small letter does. This is tried on every letter, punctuation mark and symbol in Unicode.
-- Dropping accents, keeping those that a table names, and treating the Turkish ı and İ as i.
+- Dropping accents, choosing the closest letter that a table names, and treating the Turkish ı and İ as i. Generated letters and tables are compared with a model that tries every choice of accents.
+- That adding an accent that the table doesn't have never changes a name's keys. Greek's iota subscript does change them, since it's read as the letter ι.
+- That a tatweel inside another character is ignored, and that a rule with a tatweel is refused.
 - Splitting a table into lines, reading its rows and contexts, and refusing bad rules. Generated tables, as lists and as text, are compared with a model that follows every pronunciation.
 - That the English rules never give an empty key, join some 70 groups of spellings, find a name whose consonant is doubled, and keep some 40 common names apart.
 - That the English keys don't change. tests/stored_keys.tests has a name for every row, and a digest of the table.
