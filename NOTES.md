@@ -1,7 +1,7 @@
 # Notes
 
 ## Open questions about the spec
-None.
+- Can a name with letters but no words be found? Under a table that names only the Bengali vowel sign ো, its two halves with a space between them are such a name. The ticket says that a name with no words is never found, and also that rule 12 must hold. Rule 12 wins for now, so such a name counts as one word.
 
 ## Rules that must always hold
 1. Capitals and punctuation never change a name's keys.
@@ -15,14 +15,17 @@ None.
 9. No name or table makes a call panic or hang.
 10. Adding or removing a tatweel never changes a name's keys.
 11. Adding an accent to a letter never changes a name's keys, unless my table has that accent, alone or on some letter. Greek's iota subscript is a letter and not an accent, since the capital of ᾳ is ΑΙ, and rule 1 comes first.
+12. Under any rules, a filed name that has letters is matched by those same letters with all three figures 0, whatever the capitals, spaces and punctuation of either.
+13. I get the best matches that there are, each id once, and I'm told exactly when the limit cut some off.
+14. A search depends only on what's filed now, never on the order of filing, or on names that were removed or replaced.
 
 ## Other rules
 The owner has settled these eight.
 - A sound lists the languages that it can occur in, and an untagged sound occurs in all. A key needs one language that all of its sounds share.
-- A space is punctuation. A caller who wants keys for each word splits the name first.
+- A space is punctuation. A caller who wants keys for each word splits the name first, as the index does.
 - Rank follows the order of sounds: a rule lists its likeliest sound first, and keys that stay closest to those come first.
 - A letter with accents is read as a letter that the table names, with the same base and only accents that it has, however it was typed. Its other accents are dropped, apart from any that the table names by itself. The named letter that keeps the most accents wins, and in a tie, the one whose accents come earlier in the canonical decomposition of the name's letter.
-- The Arabic tatweel (U+0640) is ignored like punctuation under every table, also where it only shows once a character is decomposed. Marks that make a sound longer, such as katakana's ー, are letters.
+- The Arabic tatweel (U+0640) is ignored like punctuation under every table, also where it only shows once a character is decomposed. Marks that make a sound longer, such as katakana's ー, are letters, and so is N'Ko's stretching mark.
 - Vowel signs are dropped unless the table names them. So the English rules give राम and रोम the same key.
 - A name that the table leaves no language, as a misspelled tag can, gets no keys and no error.
 - The caller limits the size of names and tables. README.md has the costs.
@@ -44,3 +47,10 @@ These fill in the details.
 - Letters and digits that stand for themselves are merged like any other sound, so 55 gives 5.
 - A name whose letters are all silent has the empty key. That can't happen with the English rules.
 - The longest rule is chosen before languages are considered. A shorter one isn't tried if the longest has no compatible sound.
+
+These are about the index.
+- A piece of one, two or three words has just those words, so an accent that stands alone between two of them is left out. The whole name is read as it was written, with any such accent.
+- A piece that's read as no letters pairs with nothing.
+- An empty key pairs nothing, but still takes up its place in a piece's ranked keys, and counts toward the key limit.
+- The whole heard name is only a piece when it isn't cut.
+- Searching, replacing and removing don't go through names that share neither a piece's letters nor a key with the one at hand. The empty key doesn't count as shared.
