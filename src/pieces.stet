@@ -1,0 +1,69 @@
+// Splits a full name into words, and reads the pieces that it can be found by.
+import unicode
+import ./ranking { Limit }
+import ./rulebook { Rulebook }
+
+// A piece has at most this many words, unless it's the whole name.
+const most_neighbors = 3
+
+// The words of a name from `start` up to `end`.
+pub data Span { start: Size, end: Size } where start < end
+
+// Some neighboring words, read as one name.
+pub data Piece { words: Span, letters: Text, keys: List<Text> }
+
+pub type Name { pub readonly word_count: Size, pub readonly pieces: List<Piece> }
+  claim every piece in @pieces { piece.words.end <= @word_count }
+
+pub fn read_name(text: Str, book: Rulebook, key_limit: Limit) -> Name {
+  words = words_of(text, book)
+  spelling = book.letters_of(text)
+
+  // Two halves of a vowel sign can be a letter though neither is a word, and it has to be found.
+  word_count = if words.is_empty() and not spelling.is_empty() { 1 } else { words.size }
+
+  var pieces = List<Piece>()
+  for start in 0..words.size {
+    for end in start + 1..=min(start + most_neighbors, words.size) {
+      joined = book.letters_of(words[start..end].join(""))
+      is_whole = end - start == word_count and joined == spelling
+      if joined.is_empty() or is_whole { continue }
+      pieces.push(read_piece(Span { start, end }, joined, book, key_limit))
+    }
+  }
+
+  // The whole name isn't made from its words, which would lose an accent that follows a space.
+  if not spelling.is_empty() {
+    pieces.push(read_piece(Span { start: 0, end: word_count }, spelling, book, key_limit))
+  }
+
+  Name { word_count, pieces }
+}
+
+fn words_of(text: Str, book: Rulebook) -> List<Str> {
+  unicode.split_where(text, is_separator).filter(word => not book.letters_of(word).is_empty())
+}
+
+fn is_separator(c: Char) -> Bool {
+  c.is_space() or c is ',' | '.' | '/' or unicode.category(c) is :dash_punctuation
+}
+
+fn read_piece(words: Span, spelling: [Char], book: Rulebook, key_limit: Limit) -> Piece {
+  keys = ranking.best_keys(book.split(spelling), key_limit)
+  Piece { words, letters: Text.from_chars(spelling), keys: keys.ranked }
+}
+
+// What it costs to pair two pieces, or none if they don't pair.
+pub fn Piece.cost_with(self, other: Piece) -> Int? {
+  if @letters == other.letters { return 0 }
+
+  var cheapest: Int? = none
+  for place, key in @keys {
+    if key.is_empty() { continue }
+    other_place = other.keys.find(key) else continue
+    cost = 1 + place + other_place
+    cheapest = min(cost, cheapest else cost)
+  }
+
+  cheapest
+}

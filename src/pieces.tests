@@ -1,0 +1,62 @@
+import ./rule { Rule, Sound }
+
+fn book_naming(groups: [Str]) -> Rulebook {
+  var book = Rulebook.new()
+  for group in groups {
+    book.add(Rule { letters: group, sounds: [Sound { symbols: "X" }] })
+  }
+
+  book
+}
+
+fn words(text: Str) -> Text { words_of(text, Rulebook.new()).join("|") }
+
+test words {
+  "Knight, Mary Ann"        => "Knight|Mary|Ann"
+  "Tom/Clark.Smith-Jones"   => "Tom|Clark|Smith|Jones"
+  "a\tb\nc\u{a0}d\u{3000}e" => "a|b|c|d|e"
+  "a–b—c\u{5be}d\u{2011}e"  => "a|b|c|d|e"
+  "O'Neill a_b;c&d"         => "O'Neill|a_b;c&d"
+  "a & ? \u{640} \u{301} 3" => "a|3"
+  " -- "                    => ""
+}
+
+test "a minus sign, a soft hyphen, a zero-width space and a wide comma don't separate words" {
+  text = "a{each("\u{2212}", "\u{ad}", "\u{200b}", "\u{ff0c}")}b"
+  expect words(text) == text
+}
+
+// Each piece's letters, between its start and its end.
+fn shown(text: Str) -> Text {
+  name = read_name(text, book_naming(["é", "\u{9cb}", "\u{ddc}", "\u{d9a}\u{dca}"]), 8)
+  name.pieces.map(piece => "{piece.words.start}{piece.letters}{piece.words.end}").join(" ")
+}
+
+test shown {
+  "--"              => ""
+  "A"               => "0a1"
+  "a & b"           => "0a1 1b2 0ab2"
+  "a b c d e"       => "0a1 0ab2 0abc3 1b2 1bc3 1bcd4 2c3 2cd4 2cde5 3d4 3de5 4e5 0abcde5"
+  "e \u{301} b"     => "0e1 0eb2 1b2 0éb2"
+  "\u{9c7} \u{9be}" => "0\u{9cb}1"  // Neither half is a letter, but together they are.
+  "\u{ddc} \u{dca}" => "0\u{ddc}1"  // Together these make a sign that the table doesn't name.
+}
+
+// Each piece is written as its letters and then its keys, with commas between them.
+fn cost(a: Str, b: Str) -> Int? { piece(a).cost_with(piece(b)) }
+
+fn piece(written: Str) -> Piece {
+  parts = written.split(',').map(part => "{part}")
+  Piece { words: Span { start: 0, end: 1 }, letters: parts[0], keys: copy parts[1..] }
+}
+
+test cost {
+  "a", "a"             => 0
+  "a,K", "b,K"         => 1
+  "a,S,K", "b,T,X,K"   => 4
+  "a,K,S", "b,S,T,X,K" => 2  // The first shared key isn't the cheapest.
+  "a,K", "b,S"         => none
+  "a,b", "b,a"         => none
+  "a,", "b,"           => none
+  "a,,K", "b,,K"       => 3
+}
