@@ -9,6 +9,8 @@ const most_neighbors = 3
 // The words of a name from `start` up to `end`.
 pub data Span { start: Size, end: Size } where start < end
 
+pub fn Span.word_count(self) -> Size { @end - @start }
+
 // Some neighboring words, read as one name.
 pub data Piece { words: Span, letters: Text, keys: List<Text> }
 
@@ -53,11 +55,14 @@ fn read_piece(words: Span, spelling: [Char], book: Rulebook, key_limit: Limit) -
   Piece { words, letters: Text.from_chars(spelling), keys: keys.ranked }
 }
 
+// At most 1 plus two places in lists.
+pub type PairCost = Int where 0 <= it <= 1 << 57
+
 // What it costs to pair two pieces, or none if they don't pair.
-pub fn Piece.cost_with(self, other: Piece) -> Int? {
+pub fn Piece.cost_with(self, other: Piece) -> PairCost? {
   if @letters == other.letters { return 0 }
 
-  var cheapest: Int? = none
+  var cheapest: PairCost? = none
   for place, key in @keys {
     if key.is_empty() { continue }
     other_place = other.keys.find(key) else continue
