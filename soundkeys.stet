@@ -1,15 +1,22 @@
 // Rewrites names into phonetic keys, so that a name can be found by someone who has only heard it.
 //
 // A spelling that could be said in several ways gets several keys. Store a name under each of its
-// keys, and look up each key of the name that you're searching for.
+// keys, and look up each key of the name that you're searching for. An Index does that for full
+// names, and ranks what it finds.
 
 pub module
 
 // Names and tables may come from strangers.
 must not panic
 
+part src/index
+
+import ./src/catalog { Catalog }
 import ./src/letters
+import ./src/pairing
+import ./src/pieces { Name }
 import ./src/pronunciation
+import ./src/query { Query }
 import ./src/ranking
 import ./src/rows
 import ./src/rule
@@ -20,6 +27,7 @@ pub type Sound = rule.Sound
 pub type Problem = rule.Problem
 pub type Keys = ranking.Keys
 pub type Limit = ranking.Limit
+pub type Figures = pairing.Figures
 
 pub const default_limit: Limit = 8
 
