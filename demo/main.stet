@@ -1,40 +1,31 @@
 // A reception desk's guest list. Give it the names that you heard, and it finds who they might be.
-import soundkeys { english }
+import soundkeys { Index, english }
 
 const guests: List<Text> = [
-  "Smyth", "Schmidt", "Meier", "Mayer", "Jung", "Young", "O'Neill", "MacDonald", "Thomson",
-  "Kowalski", "Wright", "Stephens", "Muñoz", "Gough", "Fischer", "Leigh",
+  "Mary Knight", "Knight, Mary Ann", "Tom Knight", "Mary Smyth", "Schmidt, Hans", "Ann Smith-Jones",
+  "Piet van der Berg", "Sean O'Neill", "Eva Kowalski", "Karl Meier", "Luis Muñoz", "Stephen Gough",
 ]
 
-// Each guest is filed under all of their keys.
-fn index_guests() -> Map<Text, List<Text>> {
-  var index = Map<Text, List<Text>>()
-  for guest in guests {
-    for key in english.keys(guest).ranked { index.get_or_insert(key, []).push(guest) }
-  }
+const most_shown = 3
 
+fn index_guests() -> Index {
+  var index = Index.new(english)
+  for id, guest in guests { index.file(id, guest) }
   index
 }
 
-fn look_up(heard: Str, index: Map<Text, List<Text>>) -> Text {
-  keys = english.keys(heard)
+fn look_up(heard: Str, index: Index) -> Text {
+  matches = index.search(heard, most_shown)
+  if matches.ranked.is_empty() { return "{heard}: nobody" }
 
-  // The keys are ranked, so the likeliest guests are found first.
-  var found = List<Text>()
-  for key in keys.ranked {
-    filed = index.get(key) else continue
-    for guest in filed { found.push_unique(guest) }
-  }
-
-  more = if keys.is_cut_off { " and more" } else { "" }
-  who = if found.is_empty() { "nobody" } else { found.join(", ") }
-  "{heard} [{keys.ranked.join(" ")}{more}]: {who}"
+  more = if matches.is_cut_off { "; and more" } else { "" }
+  "{heard}: {matches.ranked.map(found => found.name).join("; ")}{more}"
 }
 
 fn main() {
   var names = Env.args().map(arg => "{arg}")
   if names.is_empty() {
-    names = ["Smith", "Myer", "Yung", "Kovalsky", "Goff", "Jones"]
+    names = ["Mary Night", "Smith", "Vanderburg", "Myer, Carl", "Steven Goff", "Patel"]
   }
 
   index = index_guests()

@@ -1,5 +1,6 @@
 test look_up {
-  "Smith", index_guests() => "Smith [SMA0 SMAT]: Smyth, Schmidt"
-  "oneal", index_guests() => "oneal [ANAL]: O'Neill"
-  "Brown", index_guests() => "Brown [BRAN]: nobody"
+  "Mary Night", index_guests() => "Mary Night: Mary Knight; Knight, Mary Ann; Mary Smyth; and more"
+  "Smith", index_guests()      => "Smith: Ann Smith-Jones; Mary Smyth; Schmidt, Hans"
+  "oneal", index_guests()      => "oneal: Sean O'Neill"
+  "Brown", index_guests()      => "Brown: nobody"
 }
