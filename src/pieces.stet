@@ -18,6 +18,12 @@ pub type Name { pub readonly word_count: Size, pub readonly pieces: List<Piece> 
   claim every piece in @pieces { piece.words.end <= @word_count }
 
 pub fn read_name(text: Str, book: Rulebook, key_limit: Limit) -> Name {
+  spec written = words_of(text, book)
+  spec whole = book.letters_of(text)
+
+  claim result.word_count == if whole.is_empty() { written.size } else { max(written.size, 1) }
+  claim whole.is_empty() or result.has_piece(0, result.word_count, whole)
+
   words = words_of(text, book)
   spelling = book.letters_of(text)
 
@@ -60,10 +66,22 @@ pub type PairCost = Int where 0 <= it <= 1 << 57
 
 // What it costs to pair two pieces, or none if they don't pair.
 pub fn Piece.cost_with(self, other: Piece) -> PairCost? {
+  claim (result is not none) == @pairs_with(other)
+  claim every cost: PairCost { (result == cost) == @pairs_at(other, cost) }
+
   if @letters == other.letters { return 0 }
 
   var cheapest: PairCost? = none
   for place, key in @keys {
+    invariant if cheapest is some(cost) { @can_cost(other, cost) and @pairs_with(other) }
+    invariant every i in 0..place {
+      every j, shared in other.keys {
+        if @keys[i] == shared and not shared.is_empty() {
+          cheapest is some(cost) and cost <= 1 + i + j
+        }
+      }
+    }
+
     if key.is_empty() { continue }
     other_place = other.keys.find(key) else continue
     cost = 1 + place + other_place
@@ -71,4 +89,33 @@ pub fn Piece.cost_with(self, other: Piece) -> PairCost? {
   }
 
   cheapest
+}
+
+pub spec fn Name.has_piece(self, start: Int, end: Int, spelling: [Char]) -> Bool {
+  any piece in @pieces {
+    piece.words.start == start and piece.words.end == end and piece.letters.char_list() == spelling
+  }
+}
+
+pub spec fn Piece.pairs_with(self, other: Piece) -> Bool {
+  @letters == other.letters or any key in @keys { not key.is_empty() and other.keys.has(key) }
+}
+
+pub spec fn have_a_pair(these: [Piece], those: [Piece]) -> Bool {
+  any piece in these {
+    any other in those { piece.pairs_with(other) }
+  }
+}
+
+// Whether two pieces pair, and this is their lowest cost.
+pub spec fn Piece.pairs_at(self, other: Piece, cost: Int) -> Bool {
+  opaque
+  @can_cost(other, cost) and every lower in 0..cost { not @can_cost(other, lower) }
+}
+
+spec fn Piece.can_cost(self, other: Piece, cost: Int) -> Bool {
+  if @letters == other.letters { return cost == 0 }
+  any i, key in @keys {
+    any j, shared in other.keys { key == shared and not key.is_empty() and cost == 1 + i + j }
+  }
 }
