@@ -31,6 +31,7 @@ pub fn best(pairs: [Pair], heard_count: Size, filed_count: Size) -> Figures? {
   }
 
   claim (result is none) == pairs.is_empty()
+  claim if result is some(figures) { none_is_negative(figures) }
   claim if result is some(figures) {
     any chosen: List<Pair> {
       is_choice_of(chosen, pairs) and are_figures_of(figures, chosen, heard_count, filed_count)
@@ -72,6 +73,7 @@ pub fn best(pairs: [Pair], heard_count: Size, filed_count: Size) -> Figures? {
       is_choice_of(chosen, pairs) and are_figures_of(lowest, chosen, heard_count, filed_count)
     }
 
+    invariant none_is_negative(lowest)
     invariant every tried in 0..cut {
       not is_cut[tried] or grid.is_unbeaten(lowest, tried, filed_count, heard_count)
     }
@@ -197,7 +199,12 @@ fn Figures.plus(self, pair: Pair) -> Figures {
   }
 }
 
-spec fn is_choice_of(chosen: [Pair], pairs: [Pair]) -> Bool {
+// A word that was used twice could make one negative.
+pub spec fn none_is_negative(figures: Figures) -> Bool {
+  figures.missed >= 0 and figures.cost >= 0 and figures.spare >= 0
+}
+
+pub spec fn is_choice_of(chosen: [Pair], pairs: [Pair]) -> Bool {
   can_go_together(chosen) and every pair in chosen { pairs.has(pair) }
 }
 

@@ -1,29 +1,64 @@
 // Compares one heard name with filed ones.
 import ./catalog { Catalog }
 import ./pairing { Figures, Pair }
-import ./pieces { Name }
+import ./pieces { Name, Piece, Span }
 
 pub type Query {
   pub readonly heard: Name,
   // Each heard piece under its position, so that long names aren't compared piece by piece.
   positions: Catalog,
 }
+  claim every at, piece in @heard.pieces { @positions.holds(at, [piece]) }
+  claim every at: Int { 0 <= at < @heard.pieces.size or @positions.holds(at, []) }
 
 pub fn Query.new(take heard: Name) -> Query {
+  claim result.heard == heard
+
   var positions = Catalog.new()
-  for at, piece in heard.pieces { positions.add(at, [piece]) }
+  for at, piece in heard.pieces {
+    invariant every done in 0..at { positions.holds(done, [heard.pieces[done]]) }
+    invariant every other: Int { 0 <= other < at or positions.holds(other, []) }
+
+    positions.add(at, [piece])
+  }
+
   Query { heard, positions }
 }
 
 // Returns the figures of the best pairing, or none if there's no pairing.
 pub fn Query.compare(self, filed: Name) -> Figures? {
-  pairing.best(@pairs_with(filed), @heard.word_count, filed.word_count)
+  claim (result is not none) == pieces.have_a_pair(@heard.pieces, filed.pieces)
+  claim if result is some(figures) { are_best(figures, @heard, filed) }
+
+  pairs = @pairs_with(filed)
+  prove every chosen: List<Pair> {
+    pairing.is_choice_of(chosen, pairs) == is_pairing(chosen, @heard, filed)
+  }
+
+  pairing.best(pairs, @heard.word_count, filed.word_count)
 }
 
 fn Query.pairs_with(self, filed: Name) -> List<Pair> {
+  claim every pair: Pair { result.has(pair) == is_pair(pair, @heard, filed) }
+  claim result.is_empty() != pieces.have_a_pair(@heard.pieces, filed.pieces)
+
   var pairs = List<Pair>()
-  for piece in filed.pieces {
-    for at in @positions.find([piece]) {
+  for done, piece in filed.pieces {
+    invariant every pair in pairs { is_pair(pair, @heard, filed) }
+    invariant every earlier in filed.pieces[..done] {
+      every partner in @heard.pieces { include(pairs, partner, earlier) }
+    }
+
+    partners = @positions.find([piece])
+    prove every at, partner in @heard.pieces { partners.has(at) == partner.pairs_with(piece) }
+    for at in partners {
+      invariant every pair in pairs { is_pair(pair, @heard, filed) }
+      invariant every earlier in filed.pieces[..done] {
+        every other in @heard.pieces { include(pairs, other, earlier) }
+      }
+
+      invariant every i, other in @heard.pieces { _rest.has(i) or include(pairs, other, piece) }
+
       partner = @heard.pieces[at]
       if partner.cost_with(piece) is some(cost) {
         pairs.push(Pair { heard: partner.words, filed: piece.words, cost })
@@ -32,4 +67,60 @@ fn Query.pairs_with(self, filed: Name) -> List<Pair> {
   }
 
   pairs
+}
+
+// Whether some pairing of the two names has these figures, and none has better ones.
+pub spec fn are_best(figures: Figures, heard: Name, filed: Name) -> Bool {
+  opaque
+  pairing.none_is_negative(figures)
+    and (any chosen: List<Pair> {
+      is_pairing(chosen, heard, filed)
+        and pairing.are_figures_of(figures, chosen, heard.word_count, filed.word_count)
+    })
+    and every chosen: List<Pair> {
+      not is_pairing(chosen, heard, filed)
+        or pairing.are_as_good(figures, chosen, heard.word_count, filed.word_count)
+    }
+}
+
+spec fn is_pairing(chosen: [Pair], heard: Name, filed: Name) -> Bool {
+  pairing.can_go_together(chosen) and every pair in chosen { is_pair(pair, heard, filed) }
+}
+
+spec fn is_pair(pair: Pair, heard: Name, filed: Name) -> Bool {
+  any a in heard.pieces {
+    any b in filed.pieces { joins(pair, a, b) }
+  }
+}
+
+spec fn joins(pair: Pair, heard: Piece, filed: Piece) -> Bool {
+  pair.heard == heard.words and pair.filed == filed.words and heard.pairs_at(filed, pair.cost)
+}
+
+// Whether the pair of these two pieces is here, if they have one.
+spec fn include(pairs: [Pair], heard: Piece, filed: Piece) -> Bool {
+  not heard.pairs_with(filed) or any pair in pairs { joins(pair, heard, filed) }
+}
+
+pub proof fn best_are_unique(a: Figures, b: Figures, heard: Name, filed: Name) {
+  require are_best(a, heard, filed), are_best(b, heard, filed)
+  claim a == b
+}
+
+pub proof fn wholes_pair_exactly(heard: Name, filed: Name, spelling: [Char]) {
+  require heard.has_piece(0, heard.word_count, spelling),
+    filed.has_piece(0, filed.word_count, spelling)
+  claim pieces.have_a_pair(heard.pieces, filed.pieces)
+  claim every figures: Figures {
+    if are_best(figures, heard, filed) { figures == Figures { missed: 0, cost: 0, spare: 0 } }
+  }
+
+  spec pair = Pair {
+    heard: Span { start: 0, end: heard.word_count },
+    filed: Span { start: 0, end: filed.word_count },
+    cost: 0,
+  }
+
+  prove is_pair(pair, heard, filed)
+  prove pairing.is_in_order([pair], 0) and is_pairing([pair], heard, filed)
 }

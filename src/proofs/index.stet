@@ -1,0 +1,66 @@
+// Why a search has just one right answer, which is the start of all its matches in order.
+
+part of soundkeys
+
+proof fn answers_carry_over(a: Index, b: Index, matches: Matches, heard: Name, limit: Int) {
+  require b.is_answer(matches, heard, limit), every id: Int { a.filed.get(id) == b.filed.get(id) }
+  claim a.is_answer(matches, heard, limit)
+
+  prove every found: Match { a.is_match(found, heard) == b.is_match(found, heard) }
+  prove every id: Int {
+    a.is_left_out(id, heard, matches.ranked) == b.is_left_out(id, heard, matches.ranked)
+  }
+}
+
+proof fn has_one_answer(index: Index, a: Matches, b: Matches, heard: Name, limit: Int) {
+  require index.is_answer(a, heard, limit), index.is_answer(b, heard, limit)
+  claim a == b
+
+  start_alike(index, heard, a.ranked, b.ranked, min(a.ranked.size, b.ranked.size))
+  prove if b.ranked.get(a.ranked.size) is some(next) { index.is_left_out(next.id, heard, a.ranked) }
+  prove if a.ranked.get(b.ranked.size) is some(next) { index.is_left_out(next.id, heard, b.ranked) }
+  prove a.ranked == b.ranked
+}
+
+proof fn first_are_the_best(index: Index, heard: Name, all: [Match], count: Size) {
+  require count <= all.size, are_ranked(all), every found in all { index.is_match(found, heard) }
+  require every id: Int { not index.is_left_out(id, heard, all) }
+  claim index.are_the_best(all[..count], heard)
+  claim (count < all.size) == any id: Int { index.is_left_out(id, heard, all[..count]) }
+
+  prove if count < all.size { index.is_left_out(all[count].id, heard, all[..count]) }
+  prove every id: Int {
+    if index.is_left_out(id, heard, all[..count]) {
+      any i in count..all.size { all[i].id == id }
+    }
+  } by {
+    prove not index.is_left_out(id, heard, all)
+  }
+}
+
+proof fn start_alike(index: Index, heard: Name, a: [Match], b: [Match], count: Int) {
+  require index.are_the_best(a, heard),
+    index.are_the_best(b, heard),
+    0 <= count <= min(a.size, b.size)
+  claim every i in 0..count { a[i] == b[i] }
+
+  if count > 0 {
+    start_alike(index, heard, a, b, count - 1)
+    none_is_skipped(index, heard, a, b, count - 1)
+    none_is_skipped(index, heard, b, a, count - 1)
+  }
+}
+
+proof fn none_is_skipped(index: Index, heard: Name, a: [Match], b: [Match], at: Int) {
+  require index.are_the_best(a, heard), index.are_the_best(b, heard), 0 <= at < min(a.size, b.size)
+  require every i in 0..at { a[i] == b[i] }
+  claim not comes_before(b[at], a[at])
+
+  prove every found: Match {
+    if found.id == b[at].id and index.is_match(found, heard) { found.figures == b[at].figures }
+  } by {
+    query.best_are_unique(found.figures, b[at].figures, heard, index.filed[found.id].name)
+  }
+
+  prove index.is_left_out(b[at].id, heard, a) or any i in at..a.size { a[i].id == b[at].id }
+}
