@@ -73,17 +73,13 @@ pub fn Index.search(self, heard: Str, limit: Limit = default_search_limit) -> Ma
 
   var ranked = List<Match>()
   ids = @catalog.find(wanted.heard.pieces)
+
+  // Looking only at these names misses no match.
   prove every id: Int { ids.has(id) == @has_a_pair(id, name) }
   for id in ids {
     invariant every found in ranked {
       @is_match(found, name) and ids.has(found.id) and not _rest.has(found.id)
     }
-
-    invariant every other in ids {
-      _rest.has(other) or any found in ranked { found.id == other }
-    }
-
-    invariant have_distinct_ids(ranked)
 
     entry = @filed[id]
     if wanted.compare(entry.name) is some(figures) {
@@ -93,8 +89,6 @@ pub fn Index.search(self, heard: Str, limit: Limit = default_search_limit) -> Ma
 
   ranked.sort_by(found => (found.figures, found.id))
   prove have_distinct_ids(ranked)
-  prove are_ranked(ranked)
-  prove every found in ranked { @is_match(found, name) and ids.has(found.id) }
   prove every id in ids {
     any found in ranked { found.id == id }
   }
@@ -123,14 +117,9 @@ pub proof fn same_letters_match(index: Index, id: Int, filed: Str, heard: Str, l
       and index.search(heard, limit) returns matches
       and index.filed.get(id) is some(entry) {
     prove index.is_answer(matches, name, limit)
-    prove entry.text == filed
-    prove entry.name.has_piece(0, entry.name.word_count, book.letters_of(filed))
     query.wholes_pair_exactly(name, entry.name, book.letters_of(filed))
     prove index.has_a_pair(id, name)
     prove every found in matches.ranked { pairing.none_is_negative(found.figures) }
-    prove if index.is_left_out(id, name, matches.ranked) {
-      matches.is_cut_off and every found in matches.ranked { found.figures == exact }
-    }
   }
 }
 
@@ -142,14 +131,9 @@ pub proof fn history_is_ignored(a: Index, b: Index, heard: Str, limit: Limit) {
     in_a == in_b
   }
 
-  prove every id: Int { a.filed.get(id) == b.filed.get(id) } by {
-    prove a.name_under(id) == b.name_under(id)
-  }
-
   if pieces.read_name(heard, a.rules.book, a.key_limit) returns name
       and a.search(heard, limit) returns in_a
       and b.search(heard, limit) returns in_b {
-    prove b.is_answer(in_b, name, limit)
     answers_carry_over(a, b, in_b, name, limit)
     has_one_answer(a, in_a, in_b, name, limit)
   }

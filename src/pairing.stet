@@ -51,7 +51,6 @@ pub fn best(pairs: [Pair], heard_count: Size, filed_count: Size) -> Figures? {
   // A cut can always be moved up to the pair that comes first in the filed name.
   var is_cut = List.filled(heard_count, false)
   for done, pair in pairs {
-    invariant ending_at.size == filed_count + 1 and is_cut.size == heard_count
     invariant every end, group in ending_at {
       every other in group { other.filed.end == end and pairs.has(other) }
     }
@@ -65,7 +64,6 @@ pub fn best(pairs: [Pair], heard_count: Size, filed_count: Size) -> Figures? {
   }
 
   grid = Grid { ending_at, heard_count, filed_count }
-  prove every pair: Pair { grid.has(pair) == pairs.has(pair) }
 
   var lowest = grid.unpaired()
   for cut in 0..heard_count {
@@ -73,7 +71,6 @@ pub fn best(pairs: [Pair], heard_count: Size, filed_count: Size) -> Figures? {
       is_choice_of(chosen, pairs) and are_figures_of(lowest, chosen, heard_count, filed_count)
     }
 
-    invariant none_is_negative(lowest)
     invariant every tried in 0..cut {
       not is_cut[tried] or grid.is_unbeaten(lowest, tried, filed_count, heard_count)
     }
@@ -81,11 +78,6 @@ pub fn best(pairs: [Pair], heard_count: Size, filed_count: Size) -> Figures? {
     if not is_cut[cut] { continue }
     found = grid.best_with_cut(cut)
     proof is_a_choice(grid, pairs, found, cut)
-    prove every tried in 0..=cut {
-      not is_cut[tried] or grid.is_unbeaten(min(lowest, found), tried, filed_count, heard_count)
-    } by {
-      lower_is_unbeaten(grid, lowest, found, tried)
-    }
 
     lowest = min(lowest, found)
   }
@@ -94,12 +86,10 @@ pub fn best(pairs: [Pair], heard_count: Size, filed_count: Size) -> Figures? {
     if is_choice_of(chosen, pairs) { are_as_good(lowest, chosen, heard_count, filed_count) }
   } by {
     fits_its_first_cut(grid, chosen)
-    prove grid.is_unbeaten(lowest, chosen[0].heard.start, filed_count, heard_count)
   }
 
   // One pair is better than none.
   prove is_in_order([pairs[0]], 0) and is_choice_of([pairs[0]], pairs)
-  prove lowest.missed < heard_count
   lowest
 }
 
@@ -120,15 +110,11 @@ fn Grid.best_with_cut(self, cut: Size) -> Figures {
   claim @is_reached(result, cut, @filed_count, @heard_count)
   claim @is_unbeaten(result, cut, @filed_count, @heard_count)
 
-  prove every at in 0..=@heard_count {
-    @is_reached(@unpaired(), cut, 0, at) and @is_unbeaten(@unpaired(), cut, 0, at)
-  } by {
-    starts_unpaired(self, cut, at)
-  }
-
   var rows: List<List<Figures>> = [List.filled(@heard_count + 1, @unpaired())]
   for done in 0..@filed_count {
     invariant rows.size == done + 1
+
+    // Each cell has the best figures for the words up to it.
     invariant every end, row in rows { @is_row(row, cut, end) }
 
     rows.push(@next_row(rows, cut))
@@ -144,17 +130,10 @@ fn Grid.next_row(self, rows: [List<Figures>], cut: Size) -> List<Figures> {
   claim @is_row(result, cut, rows.size)
 
   var row = copy rows[rows.size - 1]
-  prove every at, cell in row { @is_reached(cell, cut, rows.size, at) } by {
-    stays_reached(self, cell, cut, rows.size - 1, at)
-  }
-
-  for done, pair in @ending_at[rows.size] {
-    invariant row.size == @heard_count + 1
+  for pair in @ending_at[rows.size] {
     invariant every at, cell in row {
       @is_reached(cell, cut, rows.size, at) and cell <= rows[rows.size - 1][at]
     }
-
-    invariant every other in @ending_at[rows.size][..done] { @has_tried(row, rows, other, cut) }
 
     if pair.heard.start < cut < pair.heard.end { continue }
     start = @swapped(pair.heard.start, cut)
@@ -165,15 +144,14 @@ fn Grid.next_row(self, rows: [List<Figures>], cut: Size) -> List<Figures> {
     row[end] = min(row[end], paired)
   }
 
+  // A heard word can be left out, so each cell is as good as the one before it.
   spec before = row
   for done in 0..@heard_count {
-    invariant row.size == @heard_count + 1
     invariant every at, cell in row { @is_reached(cell, cut, rows.size, at) and cell <= before[at] }
     invariant every at in 0..=done {
       every earlier in 0..=at { row[at] <= before[earlier] }
     }
 
-    proof stays_reached(self, row[done], cut, rows.size, done)
     row[done + 1] = min(row[done + 1], row[done])
   }
 

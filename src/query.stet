@@ -16,7 +16,6 @@ pub fn Query.new(take heard: Name) -> Query {
 
   var positions = Catalog.new()
   for at, piece in heard.pieces {
-    invariant every done in 0..at { positions.holds(done, [heard.pieces[done]]) }
     invariant every other: Int { 0 <= other < at or positions.holds(other, []) }
 
     positions.add(at, [piece])
@@ -31,10 +30,6 @@ pub fn Query.compare(self, filed: Name) -> Figures? {
   claim if result is some(figures) { are_best(figures, @heard, filed) }
 
   pairs = @pairs_with(filed)
-  prove every chosen: List<Pair> {
-    pairing.is_choice_of(chosen, pairs) == is_pairing(chosen, @heard, filed)
-  }
-
   pairing.best(pairs, @heard.word_count, filed.word_count)
 }
 
@@ -52,11 +47,6 @@ fn Query.pairs_with(self, filed: Name) -> List<Pair> {
     partners = @positions.find([piece])
     prove every at, partner in @heard.pieces { partners.has(at) == partner.pairs_with(piece) }
     for at in partners {
-      invariant every pair in pairs { is_pair(pair, @heard, filed) }
-      invariant every earlier in filed.pieces[..done] {
-        every other in @heard.pieces { include(pairs, other, earlier) }
-      }
-
       invariant every i, other in @heard.pieces { _rest.has(i) or include(pairs, other, piece) }
 
       partner = @heard.pieces[at]

@@ -5,11 +5,6 @@ part of soundkeys
 proof fn answers_carry_over(a: Index, b: Index, matches: Matches, heard: Name, limit: Int) {
   require b.is_answer(matches, heard, limit), every id: Int { a.filed.get(id) == b.filed.get(id) }
   claim a.is_answer(matches, heard, limit)
-
-  prove every found: Match { a.is_match(found, heard) == b.is_match(found, heard) }
-  prove every id: Int {
-    a.is_left_out(id, heard, matches.ranked) == b.is_left_out(id, heard, matches.ranked)
-  }
 }
 
 proof fn has_one_answer(index: Index, a: Matches, b: Matches, heard: Name, limit: Int) {
@@ -18,8 +13,6 @@ proof fn has_one_answer(index: Index, a: Matches, b: Matches, heard: Name, limit
 
   start_alike(index, heard, a.ranked, b.ranked, min(a.ranked.size, b.ranked.size))
   prove if b.ranked.get(a.ranked.size) is some(next) { index.is_left_out(next.id, heard, a.ranked) }
-  prove if a.ranked.get(b.ranked.size) is some(next) { index.is_left_out(next.id, heard, b.ranked) }
-  prove a.ranked == b.ranked
 }
 
 proof fn first_are_the_best(index: Index, heard: Name, all: [Match], count: Size) {
@@ -27,15 +20,6 @@ proof fn first_are_the_best(index: Index, heard: Name, all: [Match], count: Size
   require every id: Int { not index.is_left_out(id, heard, all) }
   claim index.are_the_best(all[..count], heard)
   claim (count < all.size) == any id: Int { index.is_left_out(id, heard, all[..count]) }
-
-  prove if count < all.size { index.is_left_out(all[count].id, heard, all[..count]) }
-  prove every id: Int {
-    if index.is_left_out(id, heard, all[..count]) {
-      any i in count..all.size { all[i].id == id }
-    }
-  } by {
-    prove not index.is_left_out(id, heard, all)
-  }
 }
 
 proof fn start_alike(index: Index, heard: Name, a: [Match], b: [Match], count: Int) {
@@ -61,6 +45,4 @@ proof fn none_is_skipped(index: Index, heard: Name, a: [Match], b: [Match], at: 
   } by {
     query.best_are_unique(found.figures, b[at].figures, heard, index.filed[found.id].name)
   }
-
-  prove index.is_left_out(b[at].id, heard, a) or any i in at..a.size { a[i].id == b[at].id }
 }

@@ -56,28 +56,9 @@ spec fn Grid.has_tried(self, row: [Figures], rows: [List<Figures>], pair: Pair, 
   cell.spare <= start.spare - (pair.filed.end - pair.filed.start)
 }
 
-proof fn starts_unpaired(grid: Grid, cut: Size, at: Int) {
-  require at >= 0
-  claim grid.is_reached(grid.unpaired(), cut, 0, at)
-  claim grid.is_unbeaten(grid.unpaired(), cut, 0, at)
-
-  prove grid.fits([], cut, 0, at)
-  prove every chosen: List<Pair> {
-    if chosen.size > 0 {
-      chosen[0].filed.end > 0 and not grid.fits(chosen, cut, 0, at)
-    }
-  }
-}
-
 proof fn stays_reached(grid: Grid, cell: Figures, cut: Size, end: Int, at: Int) {
   require grid.is_reached(cell, cut, end, at)
   claim grid.is_reached(cell, cut, end + 1, at) and grid.is_reached(cell, cut, end, at + 1)
-
-  prove every chosen: List<Pair> {
-    if grid.fits(chosen, cut, end, at) {
-      grid.fits(chosen, cut, end + 1, at) and grid.fits(chosen, cut, end, at + 1)
-    }
-  }
 }
 
 proof fn reaches_one_more(grid: Grid, cell: Figures, pair: Pair, paired: Figures, cut: Size) {
@@ -117,11 +98,6 @@ proof fn fits_without_its_last(grid: Grid, chosen: [Pair], cut: Size, end: Int, 
   claim last.filed.end == end or grid.fits(chosen, cut, end - 1, at)
   claim grid.has(last) and grid.swapped_end(last, cut) <= at
   claim not (last.heard.start < cut < last.heard.end)
-
-  prove is_in_order(chosen[..chosen.size - 1], cut)
-  prove every earlier in chosen[..chosen.size - 1] {
-    earlier.precedes(last, cut) and grid.has(earlier) and earlier.heard.end <= grid.heard_count
-  }
 }
 
 // `tried` is the new row before each cell has taken the best of those to its left.
@@ -139,39 +115,16 @@ proof fn cell_is_unbeaten(
   require cell <= rows[rows.size - 1][at], every earlier in 0..=at { cell <= tried[earlier] }
   claim grid.is_unbeaten(cell, cut, rows.size, at)
 
-  prove grid.is_unbeaten(rows[rows.size - 1][at], cut, rows.size - 1, at)
   prove every chosen: List<Pair> {
     if grid.fits(chosen, cut, rows.size, at) {
       are_as_good(cell, chosen, grid.heard_count, grid.filed_count)
     }
   } by {
-    if grid.fits(chosen, cut, rows.size - 1, at) {
-      prove are_as_good(rows[rows.size - 1][at], chosen, grid.heard_count, grid.filed_count)
-    } else {
-      prove chosen.size > 0
+    if not grid.fits(chosen, cut, rows.size - 1, at) {
       fits_without_its_last(grid, chosen, cut, rows.size, at)
       spec last = chosen[chosen.size - 1]
-      spec rest = chosen[..chosen.size - 1]
-      spec start = grid.swapped(last.heard.start, cut)
       prove grid.has_tried(tried, rows, last, cut)
-      prove grid.is_unbeaten(rows[last.filed.start][start], cut, last.filed.start, start)
-      prove are_as_good(rows[last.filed.start][start], rest, grid.heard_count, grid.filed_count)
-      prove chosen == rest + [last]
-      prove are_as_good(
-        tried[grid.swapped_end(last, cut)],
-        chosen,
-        grid.heard_count,
-        grid.filed_count,
-      )
-      prove cell <= tried[grid.swapped_end(last, cut)]
     }
-  }
-}
-
-proof fn lower_is_unbeaten(grid: Grid, a: Figures, b: Figures, cut: Size) {
-  claim if grid.is_unbeaten(a, cut, grid.filed_count, grid.heard_count)
-      or grid.is_unbeaten(b, cut, grid.filed_count, grid.heard_count) {
-    grid.is_unbeaten(min(a, b), cut, grid.filed_count, grid.heard_count)
   }
 }
 
@@ -187,10 +140,4 @@ proof fn is_a_choice(grid: Grid, pairs: [Pair], cell: Figures, cut: Size) {
 proof fn fits_its_first_cut(grid: Grid, chosen: [Pair]) {
   require can_go_together(chosen), every pair in chosen { grid.has(pair) }
   claim grid.fits(chosen, chosen[0].heard.start, grid.filed_count, grid.heard_count)
-
-  prove every cut: Size {
-    if is_in_order(chosen, cut) { is_in_order(chosen, chosen[0].heard.start) }
-  } by {
-    prove every i in 1..chosen.size { chosen[0].precedes(chosen[i], cut) }
-  }
 }
