@@ -1,5 +1,5 @@
 # soundkeys
-Rewrites names into phonetic keys, so that a name can be found by someone who has only heard it. A spelling that could be said in several ways gets several keys, with the likeliest first.
+Rewrites names into phonetic keys, so that a name can be found by someone who has only heard it. A spelling that could be said in several ways gets several keys, with the likeliest first. An index uses those keys to find people by their full names.
 
 Add it to your project with `stet add PATH/TO/THIS/FOLDER names/soundkeys`, and then:
 
@@ -13,7 +13,7 @@ Add it to your project with `stet add PATH/TO/THIS/FOLDER names/soundkeys`, and 
       Console.print("{keys.ranked.join(" ")} {keys.is_cut_off}")  // JANS ANS true
     }
 
-Store each name under all of its keys, and look up all the keys of the name that you heard. demo/main.stet does that for a guest list. Build it with `stet build demo/main.stet -o tmp/demo`, and try `tmp/demo Myer Kovalsky`. Keys depend on the rules, so rebuild your index when those change.
+Store each name under all of its keys, and look up all the keys of the name that you heard. Keys depend on the rules, so rebuild your index when those change.
 
 | Call | What it does |
 |-|-|
@@ -22,7 +22,53 @@ Store each name under all of its keys, and look up all the keys of the name that
 | `Rules.new(rules)` | The same, from a list such as `[Rule { letters: "w", sounds: [Sound { symbols: "V", languages: ["german"] }] }]`. |
 | `rules.keys(name, limit = 8)` | Returns `ranked`, the best keys, and `is_cut_off`, which says whether there were more. The limit is at least 1. |
 
-Capitals, punctuation, spaces and the Arabic tatweel are ignored, so "O'Neill Smith" is read as "oneillsmith". To find someone by one of their names, get keys for each word. A name with no letters or digits has no keys.
+Capitals, punctuation, spaces and the Arabic tatweel are ignored, so "O'Neill Smith" is read as "oneillsmith". To find someone by one of their names, use an `Index`. A name with no letters or digits has no keys.
+
+## Finding full names
+    import names/soundkeys { Index, english }
+
+    fn main() {
+      var index = Index.new(english)
+      index.file(1, "Knight, Mary Ann")
+      index.file(2, "Mary Smith")
+      index.file(3, "Tom Clark")
+
+      for found in index.search("Mary Night").ranked {
+        figures = found.figures
+        Console.print("{found.id} {found.name} ({figures.missed}, {figures.cost}, {figures.spare})")
+      }
+      // 1 Knight, Mary Ann (0, 1, 1)
+      // 2 Mary Smith (1, 0, 1)
+    }
+
+demo/main.stet does that for a guest list. Build it with `stet build demo/main.stet -o tmp/demo`, and try `tmp/demo "Mary Night" Vanderburg`.
+
+| Call | What it does |
+|-|-|
+| `Index.new(rules, key_limit = 8)` | Makes an empty index, in memory. |
+| `index.file(id, name)` | Files a name under any Int, in place of any name that the id has. Two ids may have the same name. |
+| `index.remove(id)` | Removes an id, and returns whether it was there. |
+| `index.search(heard, limit = 10)` | Returns `ranked`, the best matches, and `is_cut_off`, which says whether there were more. A match has its `id`, its `name` exactly as filed, and its `figures`. The limit is at least 1. |
+
+- **Words** are separated by white space, dashes, commas, full stops and slashes, so O'Neill is one word. One that's read as no letters isn't a word. A name with no letters can be filed, but finds nothing and is never found.
+- **A piece** is one, two or three neighboring words, or the whole name. It's read as one name, so "van der Berg" can meet "Vanderburg". It has just the keys within the key limit. **A key beyond the key limit finds nobody,** and `is_cut_off` doesn't report that.
+- **A pair** is a heard piece and a filed one. It costs 0 if they're read as the same letters. Otherwise they have to share a key that isn't empty, which costs 1 plus its place in each piece's keys, counted from 0. The cheapest shared key counts.
+- **A pairing** is one or more pairs that use no word twice. They come in the same order in both names, except that the heard name may be cut once, between pieces, and its two parts swapped.
+- **The figures** are `missed`, the heard words that a pairing leaves out; `cost`, the total of its pairs, which is an i128; and `spare`, the filed words that it leaves out. They're compared in that order, and lower is better. Every name with a pairing is a match, with the figures of its best one. A tie goes to the lower id.
+
+test/large_index.stet measures these costs, with the English rules and the default limits. Its 100,000 generated names have two to four words and share just 43 given names, so each search has thousands of matches. They take about 300 MB.
+
+| Job | Time |
+|-|-|
+| Filing the 100,000 names | 3.3 s |
+| A search for one of them | 14 ms |
+| Filing, replacing, finding and removing a name that's unlike them | 0.07 ms in all |
+| A search for 40 of their given names at once | 0.25 s |
+| Removing them all | 0.5 s |
+| A search for 40 given names, among 1,000 such names | 0.3 s |
+| A search for Li 39 times, for each filed name that's Lee 40 times | 1.6 ms |
+
+A search only looks at the names that match, but at all of them, whatever its limit. Replacing and removing look at no other name. If every word of one name pairs with every word of another, time grows with the cube of their length: 200 words take 0.2 seconds, and 1,000 take 35. So limit the number of words in names from strangers.
 
 ## Your own rules
     import names/soundkeys { Rules }
@@ -54,7 +100,7 @@ The English rules take about 3 microseconds for a typical name. Time and memory 
 Limit their tables too. Each of a table's languages is searched by itself, and time grows with the square of the number of sounds or tags in a rule: with 300 sounds, a name of 100 letters takes 15 seconds. A table of 300,000 surnames loads in under a second, and then takes 2 ms for each name.
 
 ## What's proved
-These hold for every table, name and limit. The claims are in soundkeys.stet, and on `split` in src/rulebook.stet. They take Stet's std and unicode packages on trust.
+These hold for every table, name and limit. The claims are in soundkeys.stet and src/index.stet, and on `split` in src/rulebook.stet. They take Stet's std and unicode packages on trust.
 - **Capitals and punctuation.** Two names have the same keys if they differ only in punctuation, symbols, spaces and tatweels (U+0640), or if their letters, accents and digits are the same after Unicode's case folding. Which letters a name is read as is only tested.
 - **The right rule.** Those letters are split from start to end. Each part uses the longest rule whose letters and contexts fit there, and the first of several that are as long. A letter that no rule fits stands for itself. Reading a context's patterns from their text is only tested.
 - **One language.** Each key is made of one sound from each part, those sounds share a language, and a run of one sound is merged. Which tags name the same language is only tested.
@@ -62,6 +108,9 @@ These hold for every table, name and limit. The claims are in soundkeys.stet, an
 - **Cuts.** A result says that it was cut off exactly when the name has a key that it leaves out, and then it's full. A name that's read as no letters has no keys.
 - **Your table.** `Rules.new` and `Rules.parse` keep all of its rules in order, with each rule's sounds in order. A row that they can read is only refused if it has no letters, no sounds or a blank tag, or could never be used. Which rows can be read, what they're read as, and that bad ones are refused, is only tested.
 - **English.** The English rules give a key to every name that's read as at least one letter.
+- **The best matches.** Given the names' pieces, a search returns the best matches that there are, in order, within the limit and each id once. Each has its name as filed and the figures of its best pairing. It says that it was cut off exactly when it leaves a match out, and then it's full. Which words and pieces a name has, and that each piece gets its own keys, is only tested.
+- **The same letters.** A filed name that's read as some letters is matched by any name that's read as the same ones, with all three figures 0. Only other such matches can push it past the limit.
+- **Only what's filed now.** Filing or removing changes the name under that id and no other, and removing says whether there was one. Two indexes with the same rules, key limit and names under each id give the same results.
 - **No panics.** None of the calls panics or runs forever, though one can run out of memory. `stet add` checks that nothing panics, which can take a minute or two.
 
 ## What's only tested
@@ -72,4 +121,6 @@ These hold for every table, name and limit. The claims are in soundkeys.stet, an
 - Splitting a table into lines, reading its rows and contexts, and refusing bad rules. Generated tables, as lists and as text, are compared with a model that follows every pronunciation.
 - That the English rules never give an empty key, join some 70 groups of spellings, find a name whose consonant is doubled, and keep some 40 common names apart.
 - That the English keys don't change. tests/stored_keys.tests has a name for every row, and a digest of the table.
+- Splitting a full name into words and pieces, and giving those their keys. Searches after generated filings and removals are compared with a model that tries every pairing.
+- The index's default limits, and its speed with 100,000 names and with names of forty words.
 - That the default limit is 8, that a long name doesn't have all of its pronunciations tried, and that a large table loads quickly.
