@@ -1,7 +1,7 @@
 # Notes
 
 ## Open questions about the spec
-- Can a name with letters but no words be found? Under a table that names only the Bengali vowel sign ো, its two halves with a space between them are such a name. The ticket says that a name with no words is never found, and also that rule 12 must hold. Rule 12 wins for now, so such a name counts as one word.
+- Should a name still be matched by its own letters when some of them are a title? The ticket says that a title pairs with nothing, so "Drlee" wouldn't find "Dr Lee", "Miss Y Clark" wouldn't find "Missy Clark" exactly, and a name that's just "Mrs" could never be found. Rule 12 says that they all match, and the ticket doesn't name it, so it wins for now. That's only where two whole names have the same letters, titles included.
 
 ## Rules that must always hold
 1. Capitals and punctuation never change a name's keys.
@@ -18,6 +18,9 @@
 12. Under any rules, a filed name that has letters is matched by those same letters with all three figures 0, whatever the capitals, spaces and punctuation of either.
 13. I get the best matches that there are, each id once, and I'm told exactly when the limit cut some off.
 14. A search depends only on what's filed now, never on the order of filing, or on names that were removed or replaced.
+15. Different names never match just because they share a title.
+16. A match gives the name exactly as I filed it, title and all.
+17. Where neither name has a title, they match just as they would if the index knew no titles.
 
 ## Other rules
 The owner has settled these eight.
@@ -48,9 +51,14 @@ These fill in the details.
 - A name whose letters are all silent has the empty key. That can't happen with the English rules.
 - The longest rule is chosen before languages are considered. A shorter one isn't tried if the longest has no compatible sound.
 
-These are about the index.
-- A piece of one, two or three words has just those words, so an accent that stands alone between two of them is left out. The whole name is read as it was written, with any such accent.
+The owner has settled these about the index.
+- A name with letters but no words counts as one word, and can be found. Under a table that names only the Bengali vowel sign ো, its two halves with a space between them are such a name.
+- A piece of one, two or three words has just those words, so an accent that stands alone between two of them is left out. The whole name is read as it was written, without its titles but with any such accent.
 - A piece that's read as no letters pairs with nothing.
 - An empty key pairs nothing, but still takes up its place in a piece's ranked keys, and counts toward the key limit.
 - The whole heard name is only a piece when it isn't cut.
 - Searching, replacing and removing don't go through names that share neither a piece's letters nor a key with the one at hand. The empty key doesn't count as shared.
+
+These fill in the details about titles.
+- A title is a word that's read as mr, mrs, ms, miss, mx, dr or prof. So Miß is one, and so is Dŕ unless the table names ŕ or its accent. "M. R." is two words, and neither is a title.
+- A name is read as if its titles had never been typed, so an accent that stands alone after one goes on the letter before the title.
