@@ -1,8 +1,8 @@
 // Finds the pieces that pair with a given one, without looking at any others.
-import ./pieces { Piece }
+import ./pieces { Letters, Piece }
 
 // Two pieces pair just when they share one of these.
-type Term = letters(Text) | key(Text)
+type Term = letters(Letters) | key(Text)
 
 // Holds pieces under ids. Several may have the same one.
 pub type Catalog { ids: Map<Term, Set<Int>> }

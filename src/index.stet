@@ -117,7 +117,11 @@ pub proof fn same_letters_match(index: Index, id: Int, filed: Str, heard: Str, l
       and index.search(heard, limit) returns matches
       and index.filed.get(id) is some(entry) {
     prove index.is_answer(matches, name, limit)
-    query.wholes_pair_exactly(name, entry.name, book.letters_of(filed))
+    query.wholes_pair_exactly(
+      name,
+      entry.name,
+      :as_written(Text.from_chars(book.letters_of(filed))),
+    )
     prove index.has_a_pair(id, name)
     prove every found in matches.ranked { pairing.none_is_negative(found.figures) }
   }

@@ -11,18 +11,41 @@ pub data Span { start: Size, end: Size } where start < end
 
 pub fn Span.word_count(self) -> Size { @end - @start }
 
+// The letters of some words, or all that a name was written with. One kind never equals the other.
+pub type Letters = of_words(Text) | as_written(Text)
+
 // Some neighboring words, read as one name.
-pub data Piece { words: Span, letters: Text, keys: List<Text> }
+pub data Piece { words: Span, letters: Letters, keys: List<Text> }
 
 pub type Name { pub readonly word_count: Size, pub readonly pieces: List<Piece> }
   claim every piece in @pieces { piece.words.end <= @word_count }
 
 pub fn read_name(text: Str, book: Rulebook, key_limit: Limit) -> Name {
+  spec whole = book.letters_of(text)
+
+  claim whole.is_empty() or result.has_whole(:as_written(Text.from_chars(whole)))
+
+  var name = read_words(text, book, key_limit)
+  spelling = book.letters_of(text)
+  if spelling.is_empty() { return name }
+
+  // This has no keys, so it only pairs with a whole name that has the very same letters.
+  name.word_count = max(name.word_count, 1)
+  name.pieces.push(Piece {
+    words: Span { start: 0, end: name.word_count },
+    letters: :as_written(Text.from_chars(spelling)),
+    keys: [],
+  })
+
+  name
+}
+
+fn read_words(text: Str, book: Rulebook, key_limit: Limit) -> Name {
   spec written = words_of(text, book)
   spec whole = book.letters_of(text)
 
   claim result.word_count == if whole.is_empty() { written.size } else { max(written.size, 1) }
-  claim whole.is_empty() or result.has_piece(0, result.word_count, whole)
+  claim whole.is_empty() or result.has_whole(:of_words(Text.from_chars(whole)))
 
   words = words_of(text, book)
   spelling = book.letters_of(text)
@@ -58,7 +81,7 @@ fn is_separator(c: Char) -> Bool {
 
 fn read_piece(words: Span, spelling: [Char], book: Rulebook, key_limit: Limit) -> Piece {
   keys = ranking.best_keys(book.split(spelling), key_limit)
-  Piece { words, letters: Text.from_chars(spelling), keys: keys.ranked }
+  Piece { words, letters: :of_words(Text.from_chars(spelling)), keys: keys.ranked }
 }
 
 // At most 1 plus two places in lists.
@@ -91,9 +114,9 @@ pub fn Piece.cost_with(self, other: Piece) -> PairCost? {
   cheapest
 }
 
-pub spec fn Name.has_piece(self, start: Int, end: Int, spelling: [Char]) -> Bool {
+pub spec fn Name.has_whole(self, letters: Letters) -> Bool {
   any piece in @pieces {
-    piece.words.start == start and piece.words.end == end and piece.letters.char_list() == spelling
+    piece.words.start == 0 and piece.words.end == @word_count and piece.letters == letters
   }
 }
 

@@ -1,7 +1,7 @@
 // Compares one heard name with filed ones.
 import ./catalog { Catalog }
 import ./pairing { Figures, Pair }
-import ./pieces { Name, Piece, Span }
+import ./pieces { Letters, Name, Piece, Span }
 
 pub type Query {
   pub readonly heard: Name,
@@ -97,9 +97,8 @@ pub proof fn best_are_unique(a: Figures, b: Figures, heard: Name, filed: Name) {
   claim a == b
 }
 
-pub proof fn wholes_pair_exactly(heard: Name, filed: Name, spelling: [Char]) {
-  require heard.has_piece(0, heard.word_count, spelling),
-    filed.has_piece(0, filed.word_count, spelling)
+pub proof fn wholes_pair_exactly(heard: Name, filed: Name, letters: Letters) {
+  require heard.has_whole(letters), filed.has_whole(letters)
   claim pieces.have_a_pair(heard.pieces, filed.pieces)
   claim every figures: Figures {
     if are_best(figures, heard, filed) { figures == Figures { missed: 0, cost: 0, spare: 0 } }
