@@ -6,12 +6,15 @@ import ./rulebook { Rulebook }
 // A piece has at most this many words, unless it's the whole name.
 const most_neighbors = 3
 
+// Every table reads these letters as themselves.
+const titles: List<Text> = ["mr", "mrs", "ms", "miss", "mx", "dr", "prof"]
+
 // The words of a name from `start` up to `end`.
 pub data Span { start: Size, end: Size } where start < end
 
 pub fn Span.word_count(self) -> Size { @end - @start }
 
-// The letters of some words, or all that a name was written with. One kind never equals the other.
+// The letters of some words, or of a whole name with its titles. One kind never equals the other.
 pub type Letters = of_words(Text) | as_written(Text)
 
 // Some neighboring words, read as one name.
@@ -25,11 +28,12 @@ pub fn read_name(text: Str, book: Rulebook, key_limit: Limit) -> Name {
 
   claim whole.is_empty() or result.has_whole(:as_written(Text.from_chars(whole)))
 
-  var name = read_words(text, book, key_limit)
+  var name = read_words(without_titles(text, book), book, key_limit)
   spelling = book.letters_of(text)
   if spelling.is_empty() { return name }
 
-  // This has no keys, so it only pairs with a whole name that has the very same letters.
+  // A name's own letters have to find it, so "Drlee" finds "Dr Lee", and "Mrs" finds "Mrs". This
+  // piece has no keys, and only pairs with a whole name that has the very same letters.
   name.word_count = max(name.word_count, 1)
   name.pieces.push(Piece {
     words: Span { start: 0, end: name.word_count },
@@ -38,6 +42,16 @@ pub fn read_name(text: Str, book: Rulebook, key_limit: Limit) -> Name {
   })
 
   name
+}
+
+fn without_titles(text: Str, book: Rulebook) -> Text {
+  parts = unicode.split_where(text, is_separator)
+  kept = parts.filter(part => not is_title(part, book))
+  if kept.size == parts.size { text } else { kept.join(" ") }
+}
+
+fn is_title(word: Str, book: Rulebook) -> Bool {
+  titles.has(Text.from_chars(book.letters_of(word)))
 }
 
 fn read_words(text: Str, book: Rulebook, key_limit: Limit) -> Name {

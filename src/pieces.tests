@@ -45,6 +45,10 @@ test shown {
   "e \u{301} b"     => "0e1 0eb2 1b2 0éb2 0[éb]2"
   "\u{9c7} \u{9be}" => "0\u{9cb}1 0[\u{9cb}]1"  // Neither half is a letter, but together they are.
   "\u{ddc} \u{dca}" => "0\u{ddc}1"  // Together these make a sign that the table doesn't name.
+  "a Dr b"          => "0a1 1b2 0ab2 0[adrb]2"
+  "Dr e \u{301}"    => "0e1 0é1 0[dré]1"
+  "e Dr \u{301}"    => "0e1 0é1 0[edr]1"
+  "Prof. Dr."       => "0[profdr]1"
 }
 
 // Each piece is written as its letters and then its keys, with commas between them.
