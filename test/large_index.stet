@@ -80,6 +80,15 @@ fn main() {
   index.file(-1, "Lee ".repeat(40))
   timed("finding 40 Lees by 39 Lis", 1s, () => finds(index, "Li ".repeat(39), 13, 1))
 
+  timed("filing 10,000 titled names, and 1,000 searches that share just their title", 10s, () => {
+    for id in 0..10_000 { index.file(id, "Mrs {names[id]}") }
+    for _ in 0..1000 {
+      if not index.search("Mrs Quux").ranked.is_empty() { return false }
+    }
+
+    true
+  })
+
   heard = long_name(edit rng)
   index.file(-1, heard)
   timed("a search for 40 common given names", 10s, () => finds(index, heard))

@@ -32,7 +32,8 @@ fn pair_cost(a: Piece, b: Piece) -> Int? {
   costs.min()
 }
 
-data Person { text: Text, word_count: Int, pieces: List<Piece> }
+// Titles are in `letters`, but not in the count or the pieces.
+data Person { text: Text, letters: Text, word_count: Int, pieces: List<Piece> }
 
 // A pairing that can go on from these words.
 data Partial { next_heard: Int, next_filed: Int, missed: Int, cost: Int, spare: Int }
@@ -83,7 +84,9 @@ fn all_matches(heard: Person, people: Map<Int, Person>) -> List<Match> {
   for id, filed in people {
     var pairings = List<Partial>()
     for cut in 0..heard.word_count { pairings.append(all_pairings(heard, filed, cut)) }
-    (missed, cost, spare) = pairings.map(p => (p.missed, p.cost, p.spare)).min() else continue
+    var figures = pairings.map(p => (p.missed, p.cost, p.spare))
+    if heard.letters == filed.letters and heard.letters != "" { figures.push((0, 0, 0)) }
+    (missed, cost, spare) = figures.min() else continue
     matches.push(Match { id, name: filed.text, figures: Figures { missed, cost, spare } })
   }
 
@@ -108,15 +111,31 @@ fn random_rules(edit rng: Rng) -> Rules {
   Rules.parse(text)
 }
 
-fn random_person(edit rng: Rng, rules: Rules, key_limit: Limit) -> Person {
-  var words = List<Text>(), text = pick(edit rng, ["", " ", "? "])
+fn random_words(edit rng: Rng) -> List<Text> {
+  var words = List<Text>()
   for _ in 0..rng.below(6) {
-    word = pick(edit rng, ["a", "B", "c", "d", "Ab", "c'a", "bd", "dab", "abcd"])
-    words.push(word.lower_ascii().replace("'", ""))
+    words.push(pick(edit rng, ["a", "B", "c", "d", "Ab", "c'a", "bd", "dab", "abcd"]))
+  }
+
+  // Some of these are titles, and the others have a title's letters, alone or with a neighbor.
+  for _ in 0..rng.below(3) {
+    word = pick(edit rng, ["Mr", "MRS", "ms", "Miss", "M'x", "Dr", "Prof", "r", "Dra", "Mrdr"])
+    words.insert(rng.below(words.size + 1), word)
+  }
+
+  words
+}
+
+fn random_person(edit rng: Rng, rules: Rules, key_limit: Limit) -> Person {
+  var words = List<Text>(), letters = "", text = pick(edit rng, ["", " ", "? "])
+  for word in random_words(edit rng) {
+    plain = word.lower_ascii().replace("'", "")
+    letters.add(plain)
+    if plain is not "mr" | "mrs" | "ms" | "miss" | "mx" | "dr" | "prof" { words.push(plain) }
     text.add(word + pick(edit rng, [" ", ",", ".", "/", "-", "—", "\u{a0}", "\n", " & "]))
   }
 
-  Person { text, word_count: words.size, pieces: pieces_of(words, rules, key_limit) }
+  Person { text, letters, word_count: words.size, pieces: pieces_of(words, rules, key_limit) }
 }
 
 test "after each change, a search gives the model's best matches and reports any cut" (seed: u32) {
@@ -165,6 +184,19 @@ test "the same letters match exactly, whatever the capitals, spaces and punctuat
     options = odd_letters.char_list()
     size = 1 + rng.below(8)
     letters = List.filled_by(size, _ => options[rng.below(options.size)]) + ['t']
+    var index = Index.new(rules, 1)
+    index.file(1, respelled(edit rng, letters))
+    expect index.search(respelled(edit rng, letters)).ranked.map(found => found.figures)
+      == [Figures { missed: 0, cost: 0, spare: 0 }]
+  }
+}
+
+test "the same letters match exactly, wherever spaces make titles of them" (seed: u32) {
+  var rng = random.new(seed)
+  size = 1 + rng.below(3)
+  parts = List.filled_by(size, _ => pick(edit rng, ["mr", "s", "miss", "dr", "\u{301}", "prof"]))
+  letters = "{parts.join("")}ms".char_list()
+  for rules in [english, Rules.parse("ŕ | | | X")] {
     var index = Index.new(rules, 1)
     index.file(1, respelled(edit rng, letters))
     expect index.search(respelled(edit rng, letters)).ranked.map(found => found.figures)
