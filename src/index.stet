@@ -127,6 +127,35 @@ pub proof fn same_letters_match(index: Index, id: Int, filed: Str, heard: Str, l
   }
 }
 
+// Names with different letters match just as what's left of them does without their titles. So a
+// title never makes a match, loses one or changes its figures.
+pub proof fn titles_are_left_out(index: Index, id: Int, filed: Str, heard: Str, limit: Limit) {
+  spec book = index.rules.book
+
+  require index.is_current(), index.name_under(id) == filed
+  require book.letters_of(heard) != book.letters_of(filed)
+
+  claim if index.search(heard, limit) returns matches
+      and pieces.read_words(pieces.without_titles(heard, book), book, index.key_limit) returns a
+      and pieces.read_words(pieces.without_titles(filed, book), book, index.key_limit) returns b {
+    if matches.ranked.first_where(found => found.id == id) is some(found) {
+      pieces.have_a_pair(a.pieces, b.pieces) and query.are_best(found.figures, a, b)
+    } else {
+      matches.is_cut_off or not pieces.have_a_pair(a.pieces, b.pieces)
+    }
+  }
+
+  if pieces.read_name(heard, book, index.key_limit) returns name
+      and index.search(heard, limit) returns matches
+      and index.filed.get(id) is some(entry)
+      and pieces.read_words(pieces.without_titles(heard, book), book, index.key_limit) returns a
+      and pieces.read_words(pieces.without_titles(filed, book), book, index.key_limit) returns b {
+    prove index.is_answer(matches, name, limit)
+    query.only_words_pair(name, entry.name, a, b, book.letters_of(heard), book.letters_of(filed))
+    prove index.has_a_pair(id, name) == pieces.have_a_pair(a.pieces, b.pieces)
+  }
+}
+
 // It doesn't matter how two indexes came to have the same names.
 pub proof fn history_is_ignored(a: Index, b: Index, heard: Str, limit: Limit) {
   require a.is_current(), b.is_current(), a.reads_by(b.rules, b.key_limit)

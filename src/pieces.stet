@@ -25,8 +25,10 @@ pub type Name { pub readonly word_count: Size, pub readonly pieces: List<Piece> 
 
 pub fn read_name(text: Str, book: Rulebook, key_limit: Limit) -> Name {
   spec whole = book.letters_of(text)
+  spec untitled = read_words(without_titles(text, book), book, key_limit)
 
   claim whole.is_empty() or result.has_whole(:as_written(Text.from_chars(whole)))
+  claim result.only_adds_to(untitled, whole)
 
   var name = read_words(without_titles(text, book), book, key_limit)
   spelling = book.letters_of(text)
@@ -44,8 +46,10 @@ pub fn read_name(text: Str, book: Rulebook, key_limit: Limit) -> Name {
   name
 }
 
-fn without_titles(text: Str, book: Rulebook) -> Text {
-  parts = unicode.split_where(text, is_separator)
+pub fn without_titles(text: Str, book: Rulebook) -> Text {
+  claim result == text or any part in parts_of(text) { is_title(part, book) }
+
+  parts = parts_of(text)
   kept = parts.filter(part => not is_title(part, book))
   if kept.size == parts.size { text } else { kept.join(" ") }
 }
@@ -54,12 +58,13 @@ fn is_title(word: Str, book: Rulebook) -> Bool {
   titles.has(Text.from_chars(book.letters_of(word)))
 }
 
-fn read_words(text: Str, book: Rulebook, key_limit: Limit) -> Name {
+pub fn read_words(text: Str, book: Rulebook, key_limit: Limit) -> Name {
   spec written = words_of(text, book)
   spec whole = book.letters_of(text)
 
   claim result.word_count == if whole.is_empty() { written.size } else { max(written.size, 1) }
   claim whole.is_empty() or result.has_whole(:of_words(Text.from_chars(whole)))
+  claim every piece in result.pieces { piece.letters is :of_words(_) }
 
   words = words_of(text, book)
   spelling = book.letters_of(text)
@@ -86,8 +91,10 @@ fn read_words(text: Str, book: Rulebook, key_limit: Limit) -> Name {
 }
 
 fn words_of(text: Str, book: Rulebook) -> List<Str> {
-  unicode.split_where(text, is_separator).filter(word => not book.letters_of(word).is_empty())
+  parts_of(text).filter(word => not book.letters_of(word).is_empty())
 }
+
+fn parts_of(text: Str) -> List<Str> { unicode.split_where(text, is_separator) }
 
 fn is_separator(c: Char) -> Bool {
   c.is_space() or c is ',' | '.' | '/' or unicode.category(c) is :dash_punctuation
@@ -132,6 +139,18 @@ pub spec fn Name.has_whole(self, letters: Letters) -> Bool {
   any piece in @pieces {
     piece.words.start == 0 and piece.words.end == @word_count and piece.letters == letters
   }
+}
+
+// Whether this is the other name, apart from a piece that only pairs with the same whole spelling.
+pub spec fn Name.only_adds_to(self, other: Name, spelling: [Char]) -> Bool {
+  (other.word_count == 0 or @word_count == other.word_count)
+    and (every piece in other.pieces { @pieces.has(piece) and piece.letters is :of_words(_) })
+    and every piece in @pieces {
+      other.pieces.has(piece)
+        or (piece.keys.is_empty()
+          and piece.letters is :as_written(all)
+          and all.char_list() == spelling)
+    }
 }
 
 pub spec fn Piece.pairs_with(self, other: Piece) -> Bool {

@@ -113,3 +113,23 @@ pub proof fn wholes_pair_exactly(heard: Name, filed: Name, letters: Letters) {
   prove is_pair(pair, heard, filed)
   prove pairing.is_in_order([pair], 0) and is_pairing([pair], heard, filed)
 }
+
+pub proof fn only_words_pair(
+  heard: Name,
+  filed: Name,
+  a: Name,
+  b: Name,
+  of_a: [Char],
+  of_b: [Char],
+) {
+  require heard.only_adds_to(a, of_a), filed.only_adds_to(b, of_b), of_a != of_b
+  claim pieces.have_a_pair(heard.pieces, filed.pieces) == pieces.have_a_pair(a.pieces, b.pieces)
+  claim every figures: Figures {
+    if pieces.have_a_pair(a.pieces, b.pieces) and are_best(figures, heard, filed) {
+      are_best(figures, a, b)
+    }
+  }
+
+  prove every pair: Pair { is_pair(pair, heard, filed) == is_pair(pair, a, b) }
+  prove every chosen: List<Pair> { is_pairing(chosen, heard, filed) == is_pairing(chosen, a, b) }
+}
