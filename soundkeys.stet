@@ -136,6 +136,7 @@ pub proof fn capitals_are_ignored(rules: Rules, a: Str, b: Str, limit: Limit) {
   require letters.essence(a) == letters.essence(b)
   claim if rules.keys(a, limit) returns of_a and rules.keys(b, limit) returns of_b { of_a == of_b }
 
+  // Both names are folded to the same letters.
   letters.only_essence_counts(a, b)
 }
 

@@ -152,7 +152,6 @@ pub proof fn titles_are_left_out(index: Index, id: Int, filed: Str, heard: Str, 
       and pieces.read_words(pieces.without_titles(filed, book), book, index.key_limit) returns b {
     prove index.is_answer(matches, name, limit)
     query.only_words_pair(name, entry.name, a, b, book.letters_of(heard), book.letters_of(filed))
-    prove index.has_a_pair(id, name) == pieces.have_a_pair(a.pieces, b.pieces)
   }
 }
 

@@ -110,7 +110,6 @@ pub proof fn wholes_pair_exactly(heard: Name, filed: Name, letters: Letters) {
     cost: 0,
   }
 
-  prove is_pair(pair, heard, filed)
   prove pairing.is_in_order([pair], 0) and is_pairing([pair], heard, filed)
 }
 
@@ -131,5 +130,4 @@ pub proof fn only_words_pair(
   }
 
   prove every pair: Pair { is_pair(pair, heard, filed) == is_pair(pair, a, b) }
-  prove every chosen: List<Pair> { is_pairing(chosen, heard, filed) == is_pairing(chosen, a, b) }
 }

@@ -119,6 +119,8 @@ pub fn Rulebook.split(self, name: [Char]) -> List<Step> {
   var steps = List<Step>(), at: Size = 0
   while at < name.size {
     decreases name.size - at
+
+    // Each step starts where the last one ended.
     invariant at <= name.size and at == end_of(steps, steps.size)
 
     step = @step_at(name, at)
