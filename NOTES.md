@@ -57,7 +57,7 @@ The owner has settled these about the index.
 - A piece that's read as no letters pairs with nothing.
 - An empty key pairs nothing, but still takes up its place in a piece's ranked keys, and counts toward the key limit.
 - The whole heard name is only a piece when it isn't cut.
-- Searching, replacing and removing don't go through names that share neither a piece's letters nor a key with the one at hand. The empty key doesn't count as shared.
+- Searching, replacing and removing don't go through names that share neither a piece's letters nor a key with the one at hand, unless the two whole names have the same letters. A title or the empty key doesn't count as shared.
 
 These fill in the details about titles.
 - A title is a word that's read as mr, mrs, ms, miss, mx, dr or prof. So Miß is one, and so is Dŕ unless the table names ŕ or its accent. "M. R." is two words, and neither is a title.

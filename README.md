@@ -51,12 +51,14 @@ demo/main.stet does that for a guest list. Build it with `stet build demo/main.s
 | `index.search(heard, limit = 10)` | Returns `ranked`, the best matches, and `is_cut_off`, which says whether there were more. A match has its `id`, its `name` exactly as filed, and its `figures`. The limit is at least 1. |
 
 - **Words** are separated by white space, dashes, commas, full stops and slashes, so O'Neill is one word. One that's read as no letters isn't a word. A name with no letters can be filed, but finds nothing and is never found.
+- **Titles** are Mr, Mrs, Ms, Miss, Mx, Dr and Prof, under every table. Any word that's read as the same letters is one, such as "DR." or "(Dr)", but not Drew, Moss or Doctor. They're left out of both names, wherever they stand, so they're never missed or spare, and the words on either side are neighbors. "Ms Lee" finds "Miss Lee" with all three figures 0. Outside the index, `rules.keys` reads a title like any other word.
 - **A piece** is one, two or three neighboring words, or the whole name. It's read as one name, so "van der Berg" can meet "Vanderburg". It has just the keys within the key limit. **A key beyond the key limit finds nobody,** and `is_cut_off` doesn't report that.
 - **A pair** is a heard piece and a filed one. It costs 0 if they're read as the same letters. Otherwise they have to share a key that isn't empty, which costs 1 plus its place in each piece's keys, counted from 0. The cheapest shared key counts.
 - **A pairing** is one or more pairs that use no word twice. They come in the same order in both names, except that the heard name may be cut once, between pieces, and its two parts swapped.
 - **The figures** are `missed`, the heard words that a pairing leaves out; `cost`, the total of its pairs, which is an i128; and `spare`, the filed words that it leaves out. They're compared in that order, and lower is better. Every name with a pairing is a match, with the figures of its best one. A tie goes to the lower id.
+- **The same letters** always match, with all three figures 0, even if some of them are a title. So "Drlee" finds "Dr Lee", and a name that's only titles is found by just its own letters.
 
-test/large_index.stet measures these costs, with the English rules and the default limits. Its 100,000 generated names have two to four words and share just 43 given names, so each search has thousands of matches. They take about 300 MB.
+test/large_index.stet measures these costs, with the English rules and the default limits. Its 100,000 generated names have two to four words and share just 43 given names, so each search has thousands of matches. They take about 330 MB.
 
 | Job | Time |
 |-|-|
@@ -109,7 +111,8 @@ These hold for every table, name and limit. The claims are in soundkeys.stet and
 - **Your table.** `Rules.new` and `Rules.parse` keep all of its rules in order, with each rule's sounds in order. A row that they can read is only refused if it has no letters, no sounds or a blank tag, or could never be used. Which rows can be read, what they're read as, and that bad ones are refused, is only tested.
 - **English.** The English rules give a key to every name that's read as at least one letter.
 - **The best matches.** Given the names' pieces, a search returns the best matches that there are, in order, within the limit and each id once. Each has its name as filed and the figures of its best pairing. It says that it was cut off exactly when it leaves a match out, and then it's full. Which words and pieces a name has, and that each piece gets its own keys, is only tested.
-- **The same letters.** A filed name that's read as some letters is matched by any name that's read as the same ones, with all three figures 0. Only other such matches can push it past the limit.
+- **The same letters.** A filed name that's read as some letters is matched by any name that's read as the same ones, with all three figures 0. Only other such matches can push it past the limit. Titles count among those letters.
+- **Titles.** Two names that aren't read as the same letters match just when they would with their titles taken out, and with the same figures. Nothing is taken out of a name that has no title. Which words are titles, and that taking them out removes them all and nothing else, is only tested.
 - **Only what's filed now.** Filing or removing changes the name under that id and no other, and removing says whether there was one. Two indexes with the same rules, key limit and names under each id give the same results.
 - **No panics.** None of the calls panics or runs forever, though one can run out of memory. `stet add` checks that nothing panics, which can take a minute or two.
 
@@ -121,6 +124,6 @@ These hold for every table, name and limit. The claims are in soundkeys.stet and
 - Splitting a table into lines, reading its rows and contexts, and refusing bad rules. Generated tables, as lists and as text, are compared with a model that follows every pronunciation.
 - That the English rules never give an empty key, join some 70 groups of spellings, find a name whose consonant is doubled, and keep some 40 common names apart.
 - That the English keys don't change. tests/stored_keys.tests has a name for every row, and a digest of the table.
-- Splitting a full name into words and pieces, and giving those their keys. Searches after generated filings and removals are compared with a model that tries every pairing.
+- Splitting a full name into words, finding and removing its titles, making its pieces, and giving those their keys. Searches after generated filings and removals are compared with a model that tries every pairing.
 - The index's default limits, and its speed with 100,000 names and with names of forty words.
 - That the default limit is 8, that a long name doesn't have all of its pronunciations tried, and that a large table loads quickly.
