@@ -102,19 +102,21 @@ The English rules take about 3 microseconds for a typical name. Time and memory 
 Limit their tables too. Each of a table's languages is searched by itself, and time grows with the square of the number of sounds or tags in a rule: with 300 sounds, a name of 100 letters takes 15 seconds. A table of 300,000 surnames loads in under a second, and then takes 2 ms for each name.
 
 ## What's proved
-These hold for every table, name and limit. The claims are in soundkeys.stet and src/index.stet, and on `split` in src/rulebook.stet. They take Stet's std and unicode packages on trust.
-- **Capitals and punctuation.** Two names have the same keys if they differ only in punctuation, symbols, spaces and tatweels (U+0640), or if their letters, accents and digits are the same after Unicode's case folding. Which letters a name is read as is only tested.
-- **The right rule.** Those letters are split from start to end. Each part uses the longest rule whose letters and contexts fit there, and the first of several that are as long. A letter that no rule fits stands for itself. Reading a context's patterns from their text is only tested.
-- **One language.** Each key is made of one sound from each part, those sounds share a language, and a run of one sound is merged. Which tags name the same language is only tested.
+These hold for every table, name and limit. The claims are in soundkeys.stet and src/index.stet, on `split` in src/rulebook.stet and on `without_titles` in src/pieces.stet. They take Stet's std and unicode packages on trust.
+
+They start from what has been read. Reading itself is only tested: which letters a name has, what a table's rows and contexts say, and which tags name the same language.
+- **Capitals and punctuation.** Two names have the same keys if they differ only in punctuation, symbols, spaces and tatweels (U+0640), or if their letters, accents and digits are the same after Unicode's case folding.
+- **The right rule.** A name's letters are split into parts, from start to end. Each part uses the longest rule whose letters and contexts fit there, and the first of several that are as long. A letter that no rule fits stands for itself.
+- **One language.** Each key is made of one sound from each part, those sounds share a language, and a run of one sound is merged.
 - **The best keys.** The keys are distinct, within the limit, and the best that there are, in the order given under Rank.
-- **Cuts.** A result says that it was cut off exactly when the name has a key that it leaves out, and then it's full. A name that's read as no letters has no keys.
-- **Your table.** `Rules.new` and `Rules.parse` keep all of its rules in order, with each rule's sounds in order. A row that they can read is only refused if it has no letters, no sounds or a blank tag, or could never be used. Which rows can be read, what they're read as, and that bad ones are refused, is only tested.
-- **English.** The English rules give a key to every name that's read as at least one letter.
-- **The best matches.** Given the names' pieces, a search returns the best matches that there are, in order, within the limit and each id once. Each has its name as filed and the figures of its best pairing. It says that it was cut off exactly when it leaves a match out, and then it's full. Which words and pieces a name has, and that each piece gets its own keys, is only tested.
-- **The same letters.** A filed name that's read as some letters is matched by any name that's read as the same ones, with all three figures 0. Only other such matches can push it past the limit. Titles count among those letters.
-- **Titles.** Two names that aren't read as the same letters match just when they would with their titles taken out, and with the same figures. Nothing is taken out of a name that has no title. Which words are titles, and that taking them out removes them all and nothing else, is only tested.
+- **Cuts.** A result says that it was cut off exactly when it leaves out one of the name's keys, and then it has as many as the limit allows. A name with no letters has no keys.
+- **Your table.** `Rules.new` keeps all of your rules in order, with each rule's sounds in order, and `Rules.parse` keeps all that it reads. A rule that can be read is only refused if it has no letters, no sounds or a blank tag, or could never be used. That bad rules are refused is only tested.
+- **English.** The English rules give a key to every name that has a letter.
+- **The best matches.** A search returns the best matches that there are, in order, within the limit and each id once. Each has its name as filed and the figures of its best pairing. It says that it was cut off exactly when it leaves a match out, and then it has as many as the limit allows. Splitting a name into words and pieces, and giving each piece its keys, is only tested.
+- **The same letters.** A filed name that has letters is matched by any name with the same ones, with all three figures 0. Only other matches with all three 0 can push it past the limit. Titles count among those letters, so "Mrs Parks" is an exact match for "Mr Sparks".
+- **Titles.** Any other two names are compared by just what's left after the step that removes titles, and that step leaves a name with no title alone. That it removes every title and nothing else is only tested. So it isn't proved that different names never match just because they share a title.
 - **Only what's filed now.** Filing or removing changes the name under that id and no other, and removing says whether there was one. Two indexes with the same rules, key limit and names under each id give the same results.
-- **No panics.** None of the calls panics or runs forever, though one can run out of memory. `stet add` checks that nothing panics, which can take a minute or two.
+- **No panics.** No name or table makes a call panic or run forever, though one can run out of memory. A limit below 1 does panic, in your own code, so check any that comes from outside. `stet add` repeats the proof that nothing panics, which can take a minute or two.
 
 ## What's only tested
 - Which characters count as letters, accents and digits, and that a capital counts whenever its small letter does. This is tried on every letter, punctuation mark and symbol in Unicode.
