@@ -185,3 +185,23 @@ test "a title's letters only count when two whole names have just the same ones"
   )
   expect shown(index_of([a]).search(b)) == "" and shown(index_of([b]).search(a)) == ""
 }
+
+test "brackets and semicolons separate words" {
+  index = index_of(["Smith(Mrs), Ann", "Clark;Tom", "Eva Patel[Jones]"])
+  expect shown(index.search("Smith")) == "1 (0, 0, 1)"
+  expect shown(index.search("Ann Smith")) == "1 (0, 0, 0)"
+  expect shown(index.search("Tom Clark")) == "2 (0, 0, 0)"
+  expect shown(index.search("Jones")) == "3 (0, 0, 2)"
+}
+
+test "joined titles find nobody" {
+  index = index_of(["Mr&Mrs Smith", "Mary Knight", "Mr and Mrs Clark"])
+  heard = each("Mr&Mrs Night", "Mr and Mrs Night", "Dr(Mrs) Night")
+  expect shown(index.search(heard)) == "2 (0, 1, 1)"
+  expect shown(index.search("Mr+Mrs Clark")) == "3 (0, 0, 0)"
+}
+
+test "an and is a word unless it has a title on each side" {
+  index = index_of(["Tom and Ann Lee", "Mr and Ann Lee"])
+  expect shown(index.search("Ann Lee")) == "2 (0, 0, 1), 1 (0, 0, 2)"
+}
