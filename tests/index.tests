@@ -205,3 +205,14 @@ test "an and is a word unless it has a title on each side" {
   index = index_of(["Tom and Ann Lee", "Mr and Ann Lee"])
   expect shown(index.search("Ann Lee")) == "2 (0, 0, 1), 1 (0, 0, 2)"
 }
+
+test "just the listed ASCII characters separate words, and each does so as a comma does" {
+  for code in 0..128 {
+    c = Char(u8(code))
+    if u8(code).is_letter() or u8(code).is_digit() { continue }
+
+    separates = c.is_space() or "-,./()[]\{}&+;".char_list().has(c)
+    found = shown(index_of(["Mr{c}and{c}Mrs{c}Tom{c}Clark"]).search("Clark"))
+    expect (c, found) == (c, if separates { "1 (0, 0, 1)" } else { "" })
+  }
+}

@@ -123,18 +123,44 @@ fn random_words(edit rng: Rng) -> List<Text> {
     words.insert(rng.below(words.size + 1), word)
   }
 
+  // An and may land between two titles, beside one, beside another and, or at either end.
+  for _ in 0..rng.below(3) {
+    at = rng.below(words.size + 1)
+    phrase = pick(edit rng, ["and", "AND Dr", "Mr a'nd", "Mr and Mrs", "Ms andy Mx"])
+    words = words[..at] + phrase.words().map(word => "{word}") + words[at..]
+  }
+
   words
 }
 
-fn random_person(edit rng: Rng, rules: Rules, key_limit: Limit) -> Person {
-  var words = List<Text>(), letters = "", text = pick(edit rng, ["", " ", "? "])
-  for word in random_words(edit rng) {
-    plain = word.lower_ascii().replace("'", "")
-    letters.add(plain)
-    if plain is not "mr" | "mrs" | "ms" | "miss" | "mx" | "dr" | "prof" { words.push(plain) }
-    text.add(word + pick(edit rng, [" ", ",", ".", "/", "-", "—", "\u{a0}", "\n", " & "]))
+fn is_title(word: Str) -> Bool { word is "mr" | "mrs" | "ms" | "miss" | "mx" | "dr" | "prof" }
+
+fn without_titles(words: [Text]) -> List<Text> {
+  var kept = List<Text>()
+  for at, word in words {
+    is_between = 0 < at < words.size - 1 and is_title(words[at - 1]) and is_title(words[at + 1])
+    if not (is_title(word) or (word == "and" and is_between)) { kept.push(word) }
   }
 
+  kept
+}
+
+// One or two separators, perhaps with something between them that isn't a word.
+fn random_gap(edit rng: Rng) -> Text {
+  separators = " ,./-—\u{a0}\n()[]\{}&+;".char_list()
+  [first, second] = List.filled_by(2, _ => separators[rng.below(separators.size)]) else never
+  pick(edit rng, ["{first}", "{first}", "{first}{second}", "{first}?{second}"])
+}
+
+fn random_person(edit rng: Rng, rules: Rules, key_limit: Limit) -> Person {
+  var plain = List<Text>(), text = pick(edit rng, ["", " ", "? "])
+  for word in random_words(edit rng) {
+    plain.push(word.lower_ascii().replace("'", ""))
+    text.add(word + random_gap(edit rng))
+  }
+
+  letters = plain.join("")
+  words = without_titles(plain)
   Person { text, letters, word_count: words.size, pieces: pieces_of(words, rules, key_limit) }
 }
 
