@@ -61,4 +61,5 @@ The owner has settled these about the index.
 
 These fill in the details about titles.
 - A title is a word that's read as mr, mrs, ms, miss, mx, dr or prof. So Miß is one, and so is Dŕ unless the table names ŕ or its accent. "M. R." is two words, and neither is a title.
-- A name is read as if its titles had never been typed, so an accent that stands alone after one goes on the letter before the title.
+- A name is read as if its titles, and any "and" between two of them, had never been typed. So an accent that stands alone after one goes on the letter before the title.
+- An "and" is any word that's read as those letters, and its neighbors are the nearest words. So it's left out of "Mr. AND ? Mrs", but both stay in "Mr and and Mrs".

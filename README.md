@@ -50,8 +50,8 @@ demo/main.stet does that for a guest list. Build it with `stet build demo/main.s
 | `index.remove(id)` | Removes an id, and returns whether it was there. |
 | `index.search(heard, limit = 10)` | Returns `ranked`, the best matches, and `is_cut_off`, which says whether there were more. A match has its `id`, its `name` exactly as filed, and its `figures`. The limit is at least 1. |
 
-- **Words** are separated by white space, dashes, commas, full stops and slashes, so O'Neill is one word. One that's read as no letters isn't a word. A name with no letters can be filed, but finds nothing and is never found.
-- **Titles** are Mr, Mrs, Ms, Miss, Mx, Dr and Prof, under every table. Any word that's read as the same letters is one, such as "DR." or "(Dr)", but not Drew, Moss or Doctor. They're left out of both names, wherever they stand, so they're never missed or spare, and the words on either side are neighbors. "Ms Lee" finds "Miss Lee" with all three figures 0. Outside the index, `rules.keys` reads a title like any other word.
+- **Words** are separated by white space, dashes, commas, full stops, slashes and any of `( ) [ ] { } & + ;`, so O'Neill is one word. One that's read as no letters isn't a word. A name with no letters can be filed, but finds nothing and is never found.
+- **Titles** are Mr, Mrs, Ms, Miss, Mx, Dr and Prof, under every table. Any word that's read as the same letters is one, such as "DR." or "(Dr)", but not Drew, Moss or Doctor. They're left out of both names, wherever they stand, so they're never missed or spare, and the words on either side are neighbors. "Ms Lee" finds "Miss Lee" with all three figures 0. An "and" that has a title as its neighbor on each side is left out with them, as in "Mr and Mrs Clark". Any other "and" is a word. Outside the index, `rules.keys` reads a title like any other word.
 - **A piece** is one, two or three neighboring words, or the whole name. It's read as one name, so "van der Berg" can meet "Vanderburg". It has just the keys within the key limit. **A key beyond the key limit finds nobody,** and `is_cut_off` doesn't report that.
 - **A pair** is a heard piece and a filed one. It costs 0 if they're read as the same letters. Otherwise they have to share a key that isn't empty, which costs 1 plus its place in each piece's keys, counted from 0. The cheapest shared key counts.
 - **A pairing** is one or more pairs that use no word twice. They come in the same order in both names, except that the heard name may be cut once, between pieces, and its two parts swapped.

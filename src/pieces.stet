@@ -46,17 +46,31 @@ pub fn read_name(text: Str, book: Rulebook, key_limit: Limit) -> Name {
   name
 }
 
+// An "and" that joins two titles is left out with them.
 pub fn without_titles(text: Str, book: Rulebook) -> Text {
-  claim result == text or any part in parts_of(text) { is_title(part, book) }
+  claim result == text or any part in parts_of(text) { titles.has(read_as(part, book)) }
 
   parts = parts_of(text)
-  kept = parts.filter(part => not is_title(part, book))
-  if kept.size == parts.size { text } else { kept.join(" ") }
+  read = parts.map(part => read_as(part, book))
+  if not read.any(word => titles.has(word)) { return text }
+
+  var kept = List<Str>()
+  for at, word in read {
+    is_joiner = word == "and" and is_between_titles(read[..at], read[at + 1..])
+    if not (titles.has(word) or is_joiner) { kept.push(parts[at]) }
+  }
+
+  kept.join(" ")
 }
 
-fn is_title(word: Str, book: Rulebook) -> Bool {
-  titles.has(Text.from_chars(book.letters_of(word)))
+// A part that's read as no letters isn't a word, so it isn't a neighbor either.
+fn is_between_titles(before: [Text], after: [Text]) -> Bool {
+  left = before.last_where(word => not word.is_empty()) else return false
+  right = after.first_where(word => not word.is_empty()) else return false
+  titles.has(left) and titles.has(right)
 }
+
+fn read_as(part: Str, book: Rulebook) -> Text { Text.from_chars(book.letters_of(part)) }
 
 pub fn read_words(text: Str, book: Rulebook, key_limit: Limit) -> Name {
   spec written = words_of(text, book)
@@ -97,7 +111,9 @@ fn words_of(text: Str, book: Rulebook) -> List<Str> {
 fn parts_of(text: Str) -> List<Str> { unicode.split_where(text, is_separator) }
 
 fn is_separator(c: Char) -> Bool {
-  c.is_space() or c is ',' | '.' | '/' or unicode.category(c) is :dash_punctuation
+  c.is_space()
+    or c is ',' | '.' | '/' | '(' | ')' | '[' | ']' | '{' | '}' | '&' | '+' | ';'
+    or unicode.category(c) is :dash_punctuation
 }
 
 fn read_piece(words: Span, spelling: [Char], book: Rulebook, key_limit: Limit) -> Piece {

@@ -16,7 +16,8 @@ test words {
   "Tom/Clark.Smith-Jones"   => "Tom|Clark|Smith|Jones"
   "a\tb\nc\u{a0}d\u{3000}e" => "a|b|c|d|e"
   "a–b—c\u{5be}d\u{2011}e"  => "a|b|c|d|e"
-  "O'Neill a_b;c&d"         => "O'Neill|a_b;c&d"
+  "O'Neill a_b;c&d"         => "O'Neill|a_b|c|d"
+  "a(b)c[d]e\{f}g+h"        => "a|b|c|d|e|f|g|h"
   "a & ? \u{640} \u{301} 3" => "a|3"
   " -- "                    => ""
 }
