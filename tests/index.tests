@@ -216,3 +216,18 @@ test "just the listed ASCII characters separate words, and each does so as a com
     expect (c, found) == (c, if separates { "1 (0, 0, 1)" } else { "" })
   }
 }
+
+test "a name that only a title's letters make exact comes after those that are exact without" {
+  index = index_of(["Mr Sparks", "Mrs Parks", "Ms Parks", "Ann Parks"])
+  expect shown(index.search("Mrs Parks")) == "2 (0, 0, 0), 3 (0, 0, 0), 1 (0, 0, 0), 4 (0, 0, 1)"
+  expect shown(index.search("Mrs Parks", 1)) == "2 (0, 0, 0) ..."
+  expect shown(index.search("Mr Sparks")) == "1 (0, 0, 0), 2 (0, 0, 0)"
+}
+
+test "an initial doesn't hide a name whose title has its letter" {
+  index = index_of(["Mr S. Patel", "Mrs Patel", "Dr Lee", "Mrs"])
+  expect shown(index.search("Mrs Patel")) == "2 (0, 0, 0), 1 (0, 0, 0)"
+  expect shown(index.search("Drlee")) == "3 (0, 0, 0)"
+  expect shown(index.search("Mrs")) == "4 (0, 0, 0)"
+  expect shown(index.search("Drlea")) == ""
+}
