@@ -155,6 +155,27 @@ pub proof fn titles_are_left_out(index: Index, id: Int, filed: Str, heard: Str, 
   }
 }
 
+// A name that's exact without titles comes before each one that isn't, so no such name can push it
+// past the limit.
+pub proof fn exact_names_come_first(index: Index, id: Int, filed: Str, heard: Str, limit: Limit) {
+  require index.is_current(), index.name_under(id) == filed
+  require index.is_exact_without_titles(heard, filed)
+
+  claim if index.search(heard, limit) returns matches {
+    every at, found in matches.ranked {
+      index.is_exact_without_titles(heard, found.name)
+        or any earlier in matches.ranked[..at] { earlier.id == id }
+    }
+  }
+}
+
+spec fn Index.is_exact_without_titles(self, heard: Str, filed: Str) -> Bool {
+  book = @rules.book
+  a = pieces.read_words(pieces.without_titles(heard, book), book, @key_limit)
+  b = pieces.read_words(pieces.without_titles(filed, book), book, @key_limit)
+  query.are_best(Figures { missed: 0, cost: 0, spare: 0 }, a, b)
+}
+
 // It doesn't matter how two indexes came to have the same names.
 pub proof fn history_is_ignored(a: Index, b: Index, heard: Str, limit: Limit) {
   require a.is_current(), b.is_current(), a.reads_by(b.rules, b.key_limit)

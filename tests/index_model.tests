@@ -79,18 +79,24 @@ fn moved(piece: Piece, distance: Int) -> Piece {
   Piece { ..piece, start: piece.start + distance, end: piece.end + distance }
 }
 
+const exact = Figures { missed: 0, cost: 0, spare: 0 }
+
 fn all_matches(heard: Person, people: Map<Int, Person>) -> List<Match> {
-  var matches = List<Match>()
+  var by_words = List<Match>(), by_titles = List<Match>()
   for id, filed in people {
     var pairings = List<Partial>()
     for cut in 0..heard.word_count { pairings.append(all_pairings(heard, filed, cut)) }
-    var figures = pairings.map(p => (p.missed, p.cost, p.spare))
-    if heard.letters == filed.letters and heard.letters != "" { figures.push((0, 0, 0)) }
-    (missed, cost, spare) = figures.min() else continue
-    matches.push(Match { id, name: filed.text, figures: Figures { missed, cost, spare } })
+    best = pairings.map(p => (p.missed, p.cost, p.spare)).min()
+    if heard.letters == filed.letters and heard.letters != "" and best != (0, 0, 0) {
+      by_titles.push(Match { id, name: filed.text, figures: exact })
+    } else if best is some((missed, cost, spare)) {
+      by_words.push(Match { id, name: filed.text, figures: Figures { missed, cost, spare } })
+    }
   }
 
-  matches.sorted_by(m => (m.figures.missed, m.figures.cost, m.figures.spare, m.id))
+  by_words.sort_by(m => (m.figures.missed, m.figures.cost, m.figures.spare, m.id))
+  exact_count = by_words.count(m => m.figures == exact)
+  by_words[..exact_count] + by_titles.sorted_by(m => m.id) + by_words[exact_count..]
 }
 
 fn pick(edit rng: Rng, options: [Str]) -> Text { options[rng.below(options.size)] }
@@ -153,8 +159,13 @@ fn random_gap(edit rng: Rng) -> Text {
 }
 
 fn random_person(edit rng: Rng, rules: Rules, key_limit: Limit) -> Person {
+  written = random_words(edit rng)
+  person_of(edit rng, written, rules, key_limit)
+}
+
+fn person_of(edit rng: Rng, written: [Text], rules: Rules, key_limit: Limit) -> Person {
   var plain = List<Text>(), text = pick(edit rng, ["", " ", "? "])
-  for word in random_words(edit rng) {
+  for word in written {
     plain.push(word.lower_ascii().replace("'", ""))
     text.add(word + random_gap(edit rng))
   }
@@ -189,6 +200,38 @@ test "after each change, a search gives the model's best matches and reports any
   }
 }
 
+// Runs some of the parts together, and now and then drops one.
+fn regrouped(edit rng: Rng, parts: [Text]) -> List<Text> {
+  var text = ""
+  for part in parts {
+    if rng.below(8) > 0 { text.add(part + pick(edit rng, ["", " "])) }
+  }
+
+  text.words().map(word => "{word}")
+}
+
+test "names with the same letters but other titles are ranked as the model ranks them" (seed: u32) {
+  set_time_limit(120s)
+  var rng = random.new(seed)
+  size = 2 + rng.below(3)
+  parts = List.filled_by(size, _ => pick(edit rng, ["Mr", "Mr", "s", "Dr", "a", "and"]))
+  var index = Index.new(english), people = Map<Int, Person>()
+  for _ in 0..12 {
+    id = rng.below(8)
+    words = regrouped(edit rng, parts)
+    people[id] = person_of(edit rng, words, english, 8)
+    index.file(id, people[id].text)
+  }
+
+  for _, heard in people {
+    all = all_matches(heard, people)
+    for limit in [1, 2, 8] {
+      expect index.search(heard.text, limit)
+        == Matches { ranked: copy all.first_items(limit), is_cut_off: all.size > limit }
+    }
+  }
+}
+
 // Some of these only make a letter together with the one before them.
 const odd_letters = "aeisßıéø\u{301}\u{307}\u{323}\u{9c7}\u{9be}\u{1100}\u{1161}\u{ddc}\u{dca}7"
 
@@ -212,8 +255,7 @@ test "the same letters match exactly, whatever the capitals, spaces and punctuat
     letters = List.filled_by(size, _ => options[rng.below(options.size)]) + ['t']
     var index = Index.new(rules, 1)
     index.file(1, respelled(edit rng, letters))
-    expect index.search(respelled(edit rng, letters)).ranked.map(found => found.figures)
-      == [Figures { missed: 0, cost: 0, spare: 0 }]
+    expect index.search(respelled(edit rng, letters)).ranked.map(found => found.figures) == [exact]
   }
 }
 
@@ -225,7 +267,6 @@ test "the same letters match exactly, wherever spaces make titles of them" (seed
   for rules in [english, Rules.parse("ŕ | | | X")] {
     var index = Index.new(rules, 1)
     index.file(1, respelled(edit rng, letters))
-    expect index.search(respelled(edit rng, letters)).ranked.map(found => found.figures)
-      == [Figures { missed: 0, cost: 0, spare: 0 }]
+    expect index.search(respelled(edit rng, letters)).ranked.map(found => found.figures) == [exact]
   }
 }
