@@ -1,7 +1,7 @@
 # Notes
 
 ## Open questions about the spec
-- Should a name still be matched by its own letters when some of them are a title? The ticket says that a title pairs with nothing, so "Drlee" wouldn't find "Dr Lee", "Miss Y Clark" wouldn't find "Missy Clark" exactly, and a name that's just "Mrs" could never be found. Rule 12 says that they all match, and the ticket doesn't name it, so it wins for now. That's only where two whole names have the same letters, titles included.
+None.
 
 ## Rules that must always hold
 1. Capitals and punctuation never change a name's keys.
@@ -15,12 +15,13 @@
 9. No name or table makes a call panic or hang.
 10. Adding or removing a tatweel never changes a name's keys.
 11. Adding an accent to a letter never changes a name's keys, unless my table has that accent, alone or on some letter. Greek's iota subscript is a letter and not an accent, since the capital of ᾳ is ΑΙ, and rule 1 comes first.
-12. Under any rules, a filed name that has letters is matched by those same letters with all three figures 0, whatever the capitals, spaces and punctuation of either.
+12. Under any rules, a filed name that has letters is matched by those same letters with all three figures 0, whatever the capitals, spaces and punctuation of either. Titles count among those letters.
 13. I get the best matches that there are, each id once, and I'm told exactly when the limit cut some off.
 14. A search depends only on what's filed now, never on the order of filing, or on names that were removed or replaced.
 15. Different names never match just because they share a title.
 16. A match gives the name exactly as I filed it, title and all.
 17. Where neither name has a title, they match just as they would if the index knew no titles.
+18. A name that only a title's letters make exact never comes before one that's exact without them.
 
 ## Other rules
 The owner has settled these eight.

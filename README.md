@@ -55,8 +55,8 @@ demo/main.stet does that for a guest list. Build it with `stet build demo/main.s
 - **A piece** is one, two or three neighboring words, or the whole name. It's read as one name, so "van der Berg" can meet "Vanderburg". It has just the keys within the key limit. **A key beyond the key limit finds nobody,** and `is_cut_off` doesn't report that.
 - **A pair** is a heard piece and a filed one. It costs 0 if they're read as the same letters. Otherwise they have to share a key that isn't empty, which costs 1 plus its place in each piece's keys, counted from 0. The cheapest shared key counts.
 - **A pairing** is one or more pairs that use no word twice. They come in the same order in both names, except that the heard name may be cut once, between pieces, and its two parts swapped.
-- **The figures** are `missed`, the heard words that a pairing leaves out; `cost`, the total of its pairs, which is an i128; and `spare`, the filed words that it leaves out. They're compared in that order, and lower is better. Every name with a pairing is a match, with the figures of its best one. A tie goes to the lower id.
-- **The same letters** always match, with all three figures 0, even if some of them are a title. So "Drlee" finds "Dr Lee", and a name that's only titles is found by just its own letters.
+- **The figures** are `missed`, the heard words that a pairing leaves out; `cost`, the total of its pairs, which is an i128; and `spare`, the filed words that it leaves out. They're compared in that order, and lower is better. Every name with a pairing is a match, with the figures of its best one. A tie goes to the lower id, except as the next point says.
+- **The same letters** always match, with all three figures 0, even if some of them are a title. So "Drlee" finds "Dr Lee", and a name that's only titles is found by just its own letters. But a name that only gets those figures that way comes after every name whose best pairing has them, and the lower id goes first within each of those groups. So "Mrs Parks" finds "Mrs Parks" and "Ms Parks" before "Mr Sparks".
 
 test/large_index.stet measures these costs, with the English rules and the default limits. Its 100,000 generated names have two to four words and share just 43 given names, so each search has thousands of matches. They take about 330 MB.
 
@@ -112,8 +112,9 @@ They start from what has been read. Reading itself is only tested: which letters
 - **Cuts.** A result says that it was cut off exactly when it leaves out one of the name's keys, and then it has as many as the limit allows. A name with no letters has no keys.
 - **Your table.** `Rules.new` keeps all of your rules in order, with each rule's sounds in order, and `Rules.parse` keeps all that it reads. A rule that can be read is only refused if it has no letters, no sounds or a blank tag, or could never be used. That bad rules are refused is only tested.
 - **English.** The English rules give a key to every name that has a letter.
-- **The best matches.** A search returns the best matches that there are, in order, within the limit and each id once. Each has its name as filed and the figures of its best pairing. It says that it was cut off exactly when it leaves a match out, and then it has as many as the limit allows. Splitting a name into words and pieces, and giving each piece its keys, is only tested.
+- **The best matches.** A search returns the best matches that there are, in order, within the limit and each id once. Each has its name as filed and the figures of its best pairing, unless it has the same letters. It says that it was cut off exactly when it leaves a match out, and then it has as many as the limit allows. Splitting a name into words and pieces, and giving each piece its keys, is only tested.
 - **The same letters.** A filed name that has letters is matched by any name with the same ones, with all three figures 0. Only other matches with all three 0 can push it past the limit. Titles count among those letters, so "Mrs Parks" is an exact match for "Mr Sparks".
+- **Exact names first.** A name that's exact without titles comes before every name that isn't, so none of those can push it past the limit. That includes any name that has letters left after the step that removes titles, if the heard name is left with the same ones.
 - **Titles.** Any other two names are compared by just what's left after the step that removes titles, and that step leaves a name with no title alone. That it removes every title and nothing else is only tested. So it isn't proved that different names never match just because they share a title.
 - **Only what's filed now.** Filing or removing changes the name under that id and no other, and removing says whether there was one. Two indexes with the same rules, key limit and names under each id give the same results.
 - **No panics.** No name or table makes a call panic or run forever, though one can run out of memory. A limit below 1 does panic, in your own code, so check any that comes from outside. `stet add` repeats the proof that nothing panics, which can take a minute or two.

@@ -13,8 +13,8 @@ part src/index, src/proofs/index
 
 import ./src/catalog { Catalog }
 import ./src/letters
-import ./src/pairing
-import ./src/pieces { Name }
+import ./src/pairing { exact }
+import ./src/pieces { FullName }
 import ./src/pronunciation
 import ./src/query { Query }
 import ./src/ranking

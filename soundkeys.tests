@@ -172,3 +172,11 @@ test "a large table loads from text in moments, wherever its letter groups diffe
   lines = List.filled_by(200_000, i => "{start}{i}{end} | ^ | $ | K")
   expect Rules.parse(lines.join("\n")).keys("{start}199999{end}").ranked == ["K"]
 }
+
+test "an index forgets the letters of names that were replaced or removed" {
+  var index = Index.new(english)
+  for id, name in ["Dr Lee", "Drlee", "?"] { index.file(id, name) }
+  index.file(0, "Mrs")
+  for id in 0..3 { index.remove(id) }
+  expect index.by_letters.is_empty()
+}

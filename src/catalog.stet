@@ -1,8 +1,8 @@
 // Finds the pieces that pair with a given one, without looking at any others.
-import ./pieces { Letters, Piece }
+import ./pieces { Piece }
 
 // Two pieces pair just when they share one of these.
-type Term = letters(Letters) | key(Text)
+type Term = letters(Text) | key(Text)
 
 // Holds pieces under ids. Several may have the same one.
 pub type Catalog { ids: Map<Term, Set<Int>> }

@@ -1,7 +1,7 @@
 import ./pieces { Span }
 
 fn piece(letters: Str, keys: List<Text>) -> Piece {
-  Piece { words: Span { start: 0, end: 1 }, letters: :of_words(letters), keys }
+  Piece { words: Span { start: 0, end: 1 }, letters: letters, keys }
 }
 
 test "a piece is found by its letters or a key, but not the empty key or a key like its letters" {

@@ -3,15 +3,30 @@
 part of soundkeys
 
 // Names, each under an id of the caller's.
-pub type Index { rules: Rules, key_limit: Limit, filed: Map<Int, Filed>, catalog: Catalog }
-  // The catalog has what's filed now, and nothing that was removed or replaced.
-  claim every id, entry in @filed { @catalog.holds(id, entry.name.pieces) }
+pub type Index {
+  rules: Rules,
+  key_limit: Limit,
+  filed: Map<Int, Filed>,
+  catalog: Catalog,
+  // The ids under all of each name's letters, titles included.
+  by_letters: Map<Text, Set<Int>>,
+}
+  // Both lookups have what's filed now, and nothing that was removed or replaced.
+  claim every id, entry in @filed { @catalog.holds(id, entry.name.untitled.pieces) }
   claim every id: Int { @filed.has(id) or @catalog.holds(id, []) }
+  claim every id, entry in @filed {
+    @by_letters.get(entry.name.letters) is some(ids) and ids.has(id)
+  }
+  claim every spelling, ids in @by_letters {
+    every id in ids {
+      @filed.get(id) is some(entry) and entry.name.letters == spelling
+    }
+  }
   claim every pub method {
     if (old self).is_current() { @is_current() }
   }
 
-data Filed { text: Text, name: Name }
+data Filed { text: Text, name: FullName }
 
 pub data Match {
   id: Int,
@@ -21,7 +36,8 @@ pub data Match {
 }
 
 pub data Matches {
-  // The best comes first, and in a tie, the lower id.
+  // The best comes first. In a tie, a name that only a title's letters make exact comes after the
+  // others, and otherwise the lower id goes first.
   ranked: List<Match>,
   // Whether there were more matches than the search's limit allowed.
   is_cut_off: Bool,
@@ -34,7 +50,7 @@ pub fn Index.new(take rules: Rules, key_limit: Limit = default_limit) -> Index {
   claim result.reads_by(rules, key_limit) and result.is_current()
   claim every id: Int { result.name_under(id) is none }
 
-  Index { rules, key_limit, filed: Map(), catalog: Catalog.new() }
+  Index { rules, key_limit, filed: Map(), catalog: Catalog.new(), by_letters: Map() }
 }
 
 // Files a name, in place of any that the id has.
@@ -44,7 +60,8 @@ pub fn Index.file(edit self, id: Int, name: Str) {
 
   @remove(id)
   entry = Filed { text: name, name: pieces.read_name(name, @rules.book, @key_limit) }
-  @catalog.add(id, entry.name.pieces)
+  @catalog.add(id, entry.name.untitled.pieces)
+  @by_letters.get_or_insert(entry.name.letters, Set()).add(id)
   @filed[id] = entry
 }
 
@@ -55,7 +72,10 @@ pub fn Index.remove(edit self, id: Int) -> ignorable Bool {
   claim @name_under(id) is none and @differs_only_in(id, old self)
 
   entry = @filed.swap_remove(id) else return false
-  @catalog.remove(id, entry.name.pieces)
+  @catalog.remove(id, entry.name.untitled.pieces)
+  edit ids = @by_letters[entry.name.letters]
+  ids.swap_remove(id)
+  if ids.is_empty() { @by_letters.swap_remove(entry.name.letters) }
   true
 }
 
@@ -69,25 +89,34 @@ pub fn Index.search(self, heard: Str, limit: Limit = default_search_limit) -> Ma
   // This lets a proof about a search speak of the heard name's pieces.
   claim pieces.read_name(heard, @rules.book, @key_limit) returns _
 
-  wanted = Query.new(pieces.read_name(heard, @rules.book, @key_limit))
+  full_name = pieces.read_name(heard, @rules.book, @key_limit)
+  wanted = Query.new(full_name.untitled)
 
-  var ranked = List<Match>()
-  ids = @catalog.find(wanted.heard.pieces)
-
-  // Looking only at these names misses no match.
-  prove every id: Int { ids.has(id) == @has_a_pair(id, name) }
+  var ranked = List<Match>(), needing_titles = Set<Int>()
+  ids = @candidates(full_name)
   for id in ids {
     invariant every found in ranked {
       @is_match(found, name) and ids.has(found.id) and not _rest.has(found.id)
     }
 
+    invariant every other: Int {
+      needing_titles.has(other)
+        == (ids.has(other) and not _rest.has(other) and @needs_titles(other, name))
+    }
+
     entry = @filed[id]
-    if wanted.compare(entry.name) is some(figures) {
+    paired = wanted.compare(entry.name.untitled)
+
+    // A name's own letters have to find it, so "Drlee" finds "Dr Lee", and "Mrs" finds "Mrs".
+    if paired != exact and full_name.has_letters_of(entry.name) {
+      ranked.push(Match { id, name: entry.text, figures: exact })
+      needing_titles.add(id)
+    } else if paired is some(figures) {
       ranked.push(Match { id, name: entry.text, figures })
     }
   }
 
-  ranked.sort_by(found => (found.figures, found.id))
+  ranked.sort_by(found => (found.figures, needing_titles.has(found.id), found.id))
   prove have_distinct_ids(ranked)
   prove every id in ids {
     any found in ranked { found.id == id }
@@ -99,11 +128,22 @@ pub fn Index.search(self, heard: Str, limit: Limit = default_search_limit) -> Ma
   Matches { ranked, is_cut_off }
 }
 
+// Returns the ids of the names that match, without looking at any others.
+fn Index.candidates(self, heard: FullName) -> Set<Int> {
+  claim every id: Int { result.has(id) == @is_found(id, heard) }
+
+  var ids = @catalog.find(heard.untitled.pieces)
+  if not heard.letters.is_empty() and @by_letters.get(heard.letters) is some(same) {
+    ids.add_all(same)
+  }
+
+  ids
+}
+
 // A name's own letters match it with all three figures 0, so only other such matches can cut it
 // off.
 pub proof fn same_letters_match(index: Index, id: Int, filed: Str, heard: Str, limit: Limit) {
   spec book = index.rules.book
-  spec exact = Figures { missed: 0, cost: 0, spare: 0 }
 
   require index.is_current(), index.name_under(id) == filed
   require book.letters_of(heard) == book.letters_of(filed), not book.letters_of(filed).is_empty()
@@ -114,15 +154,9 @@ pub proof fn same_letters_match(index: Index, id: Int, filed: Str, heard: Str, l
   }
 
   if pieces.read_name(heard, book, index.key_limit) returns name
-      and index.search(heard, limit) returns matches
-      and index.filed.get(id) is some(entry) {
+      and index.search(heard, limit) returns matches {
     prove index.is_answer(matches, name, limit)
-    query.wholes_pair_exactly(
-      name,
-      entry.name,
-      :as_written(Text.from_chars(book.letters_of(filed))),
-    )
-    prove index.has_a_pair(id, name)
+    prove index.is_found(id, name)
     prove every found in matches.ranked { pairing.none_is_negative(found.figures) }
   }
 }
@@ -146,12 +180,8 @@ pub proof fn titles_are_left_out(index: Index, id: Int, filed: Str, heard: Str, 
   }
 
   if pieces.read_name(heard, book, index.key_limit) returns name
-      and index.search(heard, limit) returns matches
-      and index.filed.get(id) is some(entry)
-      and pieces.read_words(pieces.without_titles(heard, book), book, index.key_limit) returns a
-      and pieces.read_words(pieces.without_titles(filed, book), book, index.key_limit) returns b {
+      and index.search(heard, limit) returns matches {
     prove index.is_answer(matches, name, limit)
-    query.only_words_pair(name, entry.name, a, b, book.letters_of(heard), book.letters_of(filed))
   }
 }
 
@@ -167,13 +197,49 @@ pub proof fn exact_names_come_first(index: Index, id: Int, filed: Str, heard: St
         or any earlier in matches.ranked[..at] { earlier.id == id }
     }
   }
+
+  if pieces.read_name(heard, index.rules.book, index.key_limit) returns name
+      and index.search(heard, limit) returns matches {
+    prove index.is_answer(matches, name, limit)
+    query.best_need_a_pair(exact, name.untitled, index.filed[id].name.untitled)
+    spec wanted = Match { id, name: filed, figures: exact }
+    prove index.is_match(wanted, name) and not index.needs_titles(id, name)
+    prove every found in matches.ranked {
+      index.is_exact_without_titles(heard, found.name) or index.comes_before(wanted, found, name)
+    } by {
+      prove pairing.none_is_negative(found.figures)
+      prove index.is_exact_without_titles(heard, found.name)
+        == query.are_best(exact, name.untitled, index.filed[found.id].name.untitled)
+    }
+
+    better_comes_earlier(index, name, matches.ranked, wanted)
+  }
+}
+
+// That covers a name with the heard one's letters, once both have lost their titles.
+pub proof fn same_untitled_letters_are_exact(index: Index, filed: Str, heard: Str) {
+  spec book = index.rules.book
+  spec spelling = book.letters_of(pieces.without_titles(heard, book))
+
+  require book.letters_of(pieces.without_titles(filed, book)) == spelling, not spelling.is_empty()
+
+  claim if pieces.read_name(heard, book, index.key_limit) returns a
+      and pieces.read_name(filed, book, index.key_limit) returns b
+      and Query.new(a.untitled).compare(b.untitled) returns _ {
+    index.is_exact_without_titles(heard, filed)
+  }
+
+  if pieces.read_name(heard, book, index.key_limit) returns a
+      and pieces.read_name(filed, book, index.key_limit) returns b {
+    query.wholes_pair_exactly(a.untitled, b.untitled, Text.from_chars(spelling))
+  }
 }
 
 spec fn Index.is_exact_without_titles(self, heard: Str, filed: Str) -> Bool {
   book = @rules.book
   a = pieces.read_words(pieces.without_titles(heard, book), book, @key_limit)
   b = pieces.read_words(pieces.without_titles(filed, book), book, @key_limit)
-  query.are_best(Figures { missed: 0, cost: 0, spare: 0 }, a, b)
+  query.are_best(exact, a, b)
 }
 
 // It doesn't matter how two indexes came to have the same names.
@@ -213,7 +279,7 @@ spec fn Index.differs_only_in(self, id: Int, before: Index) -> Bool {
   }
 }
 
-spec fn Index.is_answer(self, matches: Matches, heard: Name, limit: Int) -> Bool {
+spec fn Index.is_answer(self, matches: Matches, heard: FullName, limit: Int) -> Bool {
   @are_the_best(matches.ranked, heard)
     and matches.ranked.size <= limit
     and (matches.ranked.size == limit or not matches.is_cut_off)
@@ -221,31 +287,47 @@ spec fn Index.is_answer(self, matches: Matches, heard: Name, limit: Int) -> Bool
 }
 
 // Whether these are matches, in order, with no id twice, and any that's left out comes after them.
-spec fn Index.are_the_best(self, ranked: [Match], heard: Name) -> Bool {
-  (every found in ranked { @is_match(found, heard) }) and are_ranked(ranked) and every id: Int {
-    not @is_left_out(id, heard, ranked) or any left: Match {
-      left.id == id
-        and @is_match(left, heard)
-        and every found in ranked { comes_before(found, left) }
+spec fn Index.are_the_best(self, ranked: [Match], heard: FullName) -> Bool {
+  (every found in ranked { @is_match(found, heard) })
+    and @are_ranked(ranked, heard)
+    and every id: Int {
+      not @is_left_out(id, heard, ranked) or any left: Match {
+        left.id == id
+          and @is_match(left, heard)
+          and every found in ranked { @comes_before(found, left, heard) }
+      }
     }
-  }
 }
 
-// Whether a match has the name that's filed under its id, and the figures of its best pairing.
-spec fn Index.is_match(self, found: Match, heard: Name) -> Bool {
+// Whether a match has the name that's filed under its id, and the right figures. Those are 0 for
+// the same letters, and otherwise those of the best pairing.
+spec fn Index.is_match(self, found: Match, heard: FullName) -> Bool {
   entry = @filed.get(found.id) else return false
   found.name == entry.text
-    and @has_a_pair(found.id, heard)
-    and query.are_best(found.figures, heard, entry.name)
+    and @is_found(found.id, heard)
+    and if heard.has_letters_of(entry.name) {
+      found.figures == exact
+    } else {
+      query.are_best(found.figures, heard.untitled, entry.name.untitled)
+    }
 }
 
 // One pair is enough for a pairing.
-spec fn Index.has_a_pair(self, id: Int, heard: Name) -> Bool {
-  @filed.get(id) is some(entry) and pieces.have_a_pair(heard.pieces, entry.name.pieces)
+spec fn Index.is_found(self, id: Int, heard: FullName) -> Bool {
+  entry = @filed.get(id) else return false
+  heard.has_letters_of(entry.name)
+    or pieces.have_a_pair(heard.untitled.pieces, entry.name.untitled.pieces)
 }
 
-spec fn Index.is_left_out(self, id: Int, heard: Name, ranked: [Match]) -> Bool {
-  @has_a_pair(id, heard) and every found in ranked { found.id != id }
+// Whether only a title's letters make the name exact.
+spec fn Index.needs_titles(self, id: Int, heard: FullName) -> Bool {
+  entry = @filed.get(id) else return false
+  heard.has_letters_of(entry.name)
+    and not query.are_best(exact, heard.untitled, entry.name.untitled)
+}
+
+spec fn Index.is_left_out(self, id: Int, heard: FullName, ranked: [Match]) -> Bool {
+  @is_found(id, heard) and every found in ranked { found.id != id }
 }
 
 spec fn have_distinct_ids(matches: [Match]) -> Bool {
@@ -254,13 +336,13 @@ spec fn have_distinct_ids(matches: [Match]) -> Bool {
   }
 }
 
-spec fn are_ranked(matches: [Match]) -> Bool {
+spec fn Index.are_ranked(self, matches: [Match], heard: FullName) -> Bool {
   have_distinct_ids(matches) and every j, later in matches {
-    every i in 0..j { comes_before(matches[i], later) }
+    every i in 0..j { @comes_before(matches[i], later, heard) }
   }
 }
 
-spec fn comes_before(a: Match, b: Match) -> Bool {
-  (a.figures.missed, a.figures.cost, a.figures.spare, a.id)
-    < (b.figures.missed, b.figures.cost, b.figures.spare, b.id)
+spec fn Index.comes_before(self, a: Match, b: Match, heard: FullName) -> Bool {
+  (a.figures.missed, a.figures.cost, a.figures.spare, @needs_titles(a.id, heard), a.id)
+    < (b.figures.missed, b.figures.cost, b.figures.spare, @needs_titles(b.id, heard), b.id)
 }

@@ -24,6 +24,8 @@ pub data Figures {
 
 Figures is Ordered
 
+pub const exact = Figures { missed: 0, cost: 0, spare: 0 }
+
 // Returns the figures of the best pairing of names with so many words, if there are any pairs.
 pub fn best(pairs: [Pair], heard_count: Size, filed_count: Size) -> Figures? {
   proved require every pair in pairs {

@@ -14,36 +14,22 @@ pub data Span { start: Size, end: Size } where start < end
 
 pub fn Span.word_count(self) -> Size { @end - @start }
 
-// The letters of some words, or of a whole name with its titles. One kind never equals the other.
-pub type Letters = of_words(Text) | as_written(Text)
-
 // Some neighboring words, read as one name.
-pub data Piece { words: Span, letters: Letters, keys: List<Text> }
+pub data Piece { words: Span, letters: Text, keys: List<Text> }
 
 pub type Name { pub readonly word_count: Size, pub readonly pieces: List<Piece> }
   claim every piece in @pieces { piece.words.end <= @word_count }
 
-pub fn read_name(text: Str, book: Rulebook, key_limit: Limit) -> Name {
-  spec whole = book.letters_of(text)
-  spec untitled = read_words(without_titles(text, book), book, key_limit)
+// A name's titles are among its letters, and in none of its pieces.
+pub data FullName { letters: Text, untitled: Name }
 
-  claim whole.is_empty() or result.has_whole(:as_written(Text.from_chars(whole)))
-  claim result.only_adds_to(untitled, whole)
+pub fn read_name(text: Str, book: Rulebook, key_limit: Limit) -> FullName {
+  untitled = read_words(without_titles(text, book), book, key_limit)
+  FullName { letters: read_as(text, book), untitled }
+}
 
-  var name = read_words(without_titles(text, book), book, key_limit)
-  spelling = book.letters_of(text)
-  if spelling.is_empty() { return name }
-
-  // A name's own letters have to find it, so "Drlee" finds "Dr Lee", and "Mrs" finds "Mrs". This
-  // piece has no keys, and only pairs with a whole name that has the very same letters.
-  name.word_count = max(name.word_count, 1)
-  name.pieces.push(Piece {
-    words: Span { start: 0, end: name.word_count },
-    letters: :as_written(Text.from_chars(spelling)),
-    keys: [],
-  })
-
-  name
+pub fn FullName.has_letters_of(self, other: FullName) -> Bool {
+  not @letters.is_empty() and @letters == other.letters
 }
 
 // An "and" that joins two titles is left out with them.
@@ -70,15 +56,14 @@ fn is_between_titles(before: [Text], after: [Text]) -> Bool {
   titles.has(left) and titles.has(right)
 }
 
-fn read_as(part: Str, book: Rulebook) -> Text { Text.from_chars(book.letters_of(part)) }
+fn read_as(text: Str, book: Rulebook) -> Text { Text.from_chars(book.letters_of(text)) }
 
 pub fn read_words(text: Str, book: Rulebook, key_limit: Limit) -> Name {
   spec written = words_of(text, book)
   spec whole = book.letters_of(text)
 
   claim result.word_count == if whole.is_empty() { written.size } else { max(written.size, 1) }
-  claim whole.is_empty() or result.has_whole(:of_words(Text.from_chars(whole)))
-  claim every piece in result.pieces { piece.letters is :of_words(_) }
+  claim whole.is_empty() or result.has_whole(Text.from_chars(whole))
 
   words = words_of(text, book)
   spelling = book.letters_of(text)
@@ -118,7 +103,7 @@ fn is_separator(c: Char) -> Bool {
 
 fn read_piece(words: Span, spelling: [Char], book: Rulebook, key_limit: Limit) -> Piece {
   keys = ranking.best_keys(book.split(spelling), key_limit)
-  Piece { words, letters: :of_words(Text.from_chars(spelling)), keys: keys.ranked }
+  Piece { words, letters: Text.from_chars(spelling), keys: keys.ranked }
 }
 
 // At most 1 plus two places in lists.
@@ -151,22 +136,10 @@ pub fn Piece.cost_with(self, other: Piece) -> PairCost? {
   cheapest
 }
 
-pub spec fn Name.has_whole(self, letters: Letters) -> Bool {
+pub spec fn Name.has_whole(self, letters: Str) -> Bool {
   any piece in @pieces {
     piece.words.start == 0 and piece.words.end == @word_count and piece.letters == letters
   }
-}
-
-// Whether this is the other name, apart from a piece that only pairs with the same whole spelling.
-pub spec fn Name.only_adds_to(self, other: Name, spelling: [Char]) -> Bool {
-  (other.word_count == 0 or @word_count == other.word_count)
-    and (every piece in other.pieces { @pieces.has(piece) and piece.letters is :of_words(_) })
-    and every piece in @pieces {
-      other.pieces.has(piece)
-        or (piece.keys.is_empty()
-          and piece.letters is :as_written(all)
-          and all.char_list() == spelling)
-    }
 }
 
 pub spec fn Piece.pairs_with(self, other: Piece) -> Bool {

@@ -30,26 +30,22 @@ test "a minus sign, a soft hyphen, a zero-width space and a wide comma don't sep
 // Each piece's letters, between its start and its end. The name as written is in brackets.
 fn shown(text: Str) -> Text {
   name = read_name(text, book_naming(["é", "\u{9cb}", "\u{ddc}", "\u{d9a}\u{dca}"]), 8)
-  all = name.pieces.map(piece => match piece.letters {
-    :of_words(letters) => "{piece.words.start}{letters}{piece.words.end}"
-    :as_written(letters) => "{piece.words.start}[{letters}]{piece.words.end}"
-  })
-
-  all.join(" ")
+  all = name.untitled.pieces.map(piece => "{piece.words.start}{piece.letters}{piece.words.end}")
+  (all + ["[{name.letters}]"]).join(" ")
 }
 
 test shown {
-  "--"              => ""
-  "A"               => "0a1 0[a]1"
-  "a & b"           => "0a1 1b2 0ab2 0[ab]2"
-  "a b c d e"       => "0a1 0ab2 0abc3 1b2 1bc3 1bcd4 2c3 2cd4 2cde5 3d4 3de5 4e5 0abcde5 0[abcde]5"
-  "e \u{301} b"     => "0e1 0eb2 1b2 0éb2 0[éb]2"
-  "\u{9c7} \u{9be}" => "0\u{9cb}1 0[\u{9cb}]1"  // Neither half is a letter, but together they are.
-  "\u{ddc} \u{dca}" => "0\u{ddc}1"  // Together these make a sign that the table doesn't name.
-  "a Dr b"          => "0a1 1b2 0ab2 0[adrb]2"
-  "Dr e \u{301}"    => "0e1 0é1 0[dré]1"
-  "e Dr \u{301}"    => "0e1 0é1 0[edr]1"
-  "Prof. Dr."       => "0[profdr]1"
+  "--"              => "[]"
+  "A"               => "0a1 [a]"
+  "a & b"           => "0a1 1b2 0ab2 [ab]"
+  "a b c d e"       => "0a1 0ab2 0abc3 1b2 1bc3 1bcd4 2c3 2cd4 2cde5 3d4 3de5 4e5 0abcde5 [abcde]"
+  "e \u{301} b"     => "0e1 0eb2 1b2 0éb2 [éb]"
+  "\u{9c7} \u{9be}" => "0\u{9cb}1 [\u{9cb}]"  // Neither half is a letter, but together they are.
+  "\u{ddc} \u{dca}" => "0\u{ddc}1 []"  // Together these make a sign that the table doesn't name.
+  "a Dr b"          => "0a1 1b2 0ab2 [adrb]"
+  "Dr e \u{301}"    => "0e1 0é1 [dré]"
+  "e Dr \u{301}"    => "0e1 0é1 [edr]"
+  "Prof. Dr."       => "[profdr]"
 }
 
 // Each piece is written as its letters and then its keys, with commas between them.
@@ -57,7 +53,7 @@ fn cost(a: Str, b: Str) -> Int? { piece(a).cost_with(piece(b)) }
 
 fn piece(written: Str) -> Piece {
   parts = written.split(',').map(part => "{part}")
-  Piece { words: Span { start: 0, end: 1 }, letters: :of_words(parts[0]), keys: copy parts[1..] }
+  Piece { words: Span { start: 0, end: 1 }, letters: parts[0], keys: copy parts[1..] }
 }
 
 test cost {

@@ -1,7 +1,7 @@
 // Compares one heard name with filed ones.
 import ./catalog { Catalog }
 import ./pairing { Figures, Pair }
-import ./pieces { Letters, Name, Piece, Span }
+import ./pieces { Name, Piece, Span }
 
 pub type Query {
   pub readonly heard: Name,
@@ -27,7 +27,7 @@ pub fn Query.new(take heard: Name) -> Query {
 // Returns the figures of the best pairing, or none if there's no pairing.
 pub fn Query.compare(self, filed: Name) -> Figures? {
   claim (result is not none) == pieces.have_a_pair(@heard.pieces, filed.pieces)
-  claim if result is some(figures) { are_best(figures, @heard, filed) }
+  claim every figures: Figures { (result == figures) == are_best(figures, @heard, filed) }
 
   pairs = @pairs_with(filed)
   pairing.best(pairs, @heard.word_count, filed.word_count)
@@ -97,11 +97,16 @@ pub proof fn best_are_unique(a: Figures, b: Figures, heard: Name, filed: Name) {
   claim a == b
 }
 
-pub proof fn wholes_pair_exactly(heard: Name, filed: Name, letters: Letters) {
+pub proof fn best_need_a_pair(figures: Figures, heard: Name, filed: Name) {
+  require are_best(figures, heard, filed)
+  claim pieces.have_a_pair(heard.pieces, filed.pieces)
+}
+
+pub proof fn wholes_pair_exactly(heard: Name, filed: Name, letters: Str) {
   require heard.has_whole(letters), filed.has_whole(letters)
   claim pieces.have_a_pair(heard.pieces, filed.pieces)
   claim every figures: Figures {
-    if are_best(figures, heard, filed) { figures == Figures { missed: 0, cost: 0, spare: 0 } }
+    if are_best(figures, heard, filed) { figures == pairing.exact }
   }
 
   spec pair = Pair {
@@ -111,23 +116,4 @@ pub proof fn wholes_pair_exactly(heard: Name, filed: Name, letters: Letters) {
   }
 
   prove pairing.is_in_order([pair], 0) and is_pairing([pair], heard, filed)
-}
-
-pub proof fn only_words_pair(
-  heard: Name,
-  filed: Name,
-  a: Name,
-  b: Name,
-  of_a: [Char],
-  of_b: [Char],
-) {
-  require heard.only_adds_to(a, of_a), filed.only_adds_to(b, of_b), of_a != of_b
-  claim pieces.have_a_pair(heard.pieces, filed.pieces) == pieces.have_a_pair(a.pieces, b.pieces)
-  claim every figures: Figures {
-    if pieces.have_a_pair(a.pieces, b.pieces) and are_best(figures, heard, filed) {
-      are_best(figures, a, b)
-    }
-  }
-
-  prove every pair: Pair { is_pair(pair, heard, filed) == is_pair(pair, a, b) }
 }

@@ -164,12 +164,13 @@ test "outside the index, a title is part of a name's keys" {
 }
 
 test "a name is matched by its own letters, even if some or all of them are a title" {
-  (a, b) = each(
-    ("Dr Lee", "Drlee"),
-    ("Miss Y Clark", "Missy Clark"),
-    ("Mrs", "M. R. S."),
-    ("Mr Dr", "MR. DR."),
-  )
+  (a, b) = each(("Dr Lee", "Drlee"), ("Miss Y Clark", "Missy Clark"), ("Mrs", "M. R. S."))
+  expect shown(index_of([a, b]).search(a)) == "1 (0, 0, 0), 2 (0, 0, 0)"
+  expect shown(index_of([a, b]).search(b)) == "2 (0, 0, 0), 1 (0, 0, 0)"
+}
+
+test "the lower id goes first among names that only their titles' letters make exact" {
+  (a, b) = ("Mr Dr", "MR. DR.")
   expect shown(index_of([a, b]).search(each(a, b))) == "1 (0, 0, 0), 2 (0, 0, 0)"
 }
 

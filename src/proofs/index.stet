@@ -2,12 +2,12 @@
 
 part of soundkeys
 
-proof fn answers_carry_over(a: Index, b: Index, matches: Matches, heard: Name, limit: Int) {
+proof fn answers_carry_over(a: Index, b: Index, matches: Matches, heard: FullName, limit: Int) {
   require b.is_answer(matches, heard, limit), every id: Int { a.filed.get(id) == b.filed.get(id) }
   claim a.is_answer(matches, heard, limit)
 }
 
-proof fn has_one_answer(index: Index, a: Matches, b: Matches, heard: Name, limit: Int) {
+proof fn has_one_answer(index: Index, a: Matches, b: Matches, heard: FullName, limit: Int) {
   require index.is_answer(a, heard, limit), index.is_answer(b, heard, limit)
   claim a == b
 
@@ -15,14 +15,16 @@ proof fn has_one_answer(index: Index, a: Matches, b: Matches, heard: Name, limit
   prove if b.ranked.get(a.ranked.size) is some(next) { index.is_left_out(next.id, heard, a.ranked) }
 }
 
-proof fn first_are_the_best(index: Index, heard: Name, all: [Match], count: Size) {
-  require count <= all.size, are_ranked(all), every found in all { index.is_match(found, heard) }
+proof fn first_are_the_best(index: Index, heard: FullName, all: [Match], count: Size) {
+  require count <= all.size,
+    index.are_ranked(all, heard),
+    every found in all { index.is_match(found, heard) }
   require every id: Int { not index.is_left_out(id, heard, all) }
   claim index.are_the_best(all[..count], heard)
   claim (count < all.size) == any id: Int { index.is_left_out(id, heard, all[..count]) }
 }
 
-proof fn start_alike(index: Index, heard: Name, a: [Match], b: [Match], count: Int) {
+proof fn start_alike(index: Index, heard: FullName, a: [Match], b: [Match], count: Int) {
   require index.are_the_best(a, heard),
     index.are_the_best(b, heard),
     0 <= count <= min(a.size, b.size)
@@ -35,14 +37,40 @@ proof fn start_alike(index: Index, heard: Name, a: [Match], b: [Match], count: I
   }
 }
 
-proof fn none_is_skipped(index: Index, heard: Name, a: [Match], b: [Match], at: Int) {
+proof fn none_is_skipped(index: Index, heard: FullName, a: [Match], b: [Match], at: Int) {
   require index.are_the_best(a, heard), index.are_the_best(b, heard), 0 <= at < min(a.size, b.size)
   require every i in 0..at { a[i] == b[i] }
-  claim not comes_before(b[at], a[at])
+  claim not index.comes_before(b[at], a[at], heard)
 
-  prove every found: Match {
-    if found.id == b[at].id and index.is_match(found, heard) { found.figures == b[at].figures }
+  has_one_match(index, heard, b[at])
+}
+
+proof fn better_comes_earlier(index: Index, heard: FullName, ranked: [Match], better: Match) {
+  require index.are_the_best(ranked, heard), index.is_match(better, heard)
+  claim every at, found in ranked {
+    if index.comes_before(better, found, heard) {
+      any earlier in ranked[..at] { earlier.id == better.id }
+    }
+  }
+
+  has_one_match(index, heard, better)
+  if ranked.find_where(found => found.id == better.id) is some(place) {
+    prove every at in place + 1..ranked.size { ranked[..at][place].id == better.id }
+  } else {
+    prove index.is_left_out(better.id, heard, ranked)
+  }
+}
+
+proof fn has_one_match(index: Index, heard: FullName, known: Match) {
+  require index.is_match(known, heard)
+
+  spec filed = index.filed[known.id].name
+
+  claim every found: Match {
+    if found.id == known.id and index.is_match(found, heard) { found.figures == known.figures }
   } by {
-    query.best_are_unique(found.figures, b[at].figures, heard, index.filed[found.id].name)
+    if not heard.has_letters_of(filed) {
+      query.best_are_unique(found.figures, known.figures, heard.untitled, filed.untitled)
+    }
   }
 }
