@@ -1,4 +1,4 @@
-import soundkeys { english }
+import soundkeys { Index, english }
 
 fn keys_of(name: Str) -> Text { english.keys(name).ranked.join(" ") }
 
@@ -59,6 +59,22 @@ test "a name is found whether or not a consonant is doubled" {
       }
     }
   }
+}
+
+fn found_by(heard: Str) -> List<Int> {
+  var index = Index.new(english)
+  for at, name in ["Sapphire", "Seann", "Sappho", "Apphia", "Shepherd"] { index.file(at + 1, name) }
+  index.search(heard).ranked.map(found => found.id)
+}
+
+test found_by {
+  "Saphire"   => [1]
+  "Safire"    => [1]
+  "Sean"      => [2]
+  "Shawn"     => [2]
+  "Sapho"     => [3]
+  "Aphia"     => [4]
+  "Shepphard" => [5]
 }
 
 test "names that sound different share none" {
