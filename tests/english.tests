@@ -1,4 +1,5 @@
 import soundkeys { Index, english }
+import ./stored_keys
 
 fn keys_of(name: Str) -> Text { english.keys(name).ranked.join(" ") }
 
@@ -59,6 +60,32 @@ test "a name is found whether or not a consonant is doubled" {
       }
     }
   }
+}
+
+// The stored names reach every row, and so will those for any row that's added.
+test "a name is found with a consonant doubled after a vowel, whichever row reads it" {
+  vowels = "aeiouy"
+  var missed = List<Text>()
+  for name in stored_keys.names() + alike.replace(",", "").words().map(word => "{word}") {
+    if not name.is_ascii() { continue }
+    for at in 1..name.size {
+      // English doubles just the first letter of ch, ph and th.
+      rest = name[at + 1..]
+      is_group =
+        name[at..].starts_with("ch") or name[at..].starts_with("ph") or name[at..].starts_with("th")
+      is_alone = rest.is_empty() or vowels.has(rest[0])
+
+      // A w is part of the vowel before it, as in Shaw.
+      is_consonant = not vowels.has(name[at]) and name[at] != 'w'
+      if is_consonant and vowels.has(name[at - 1].lower_ascii()) and (is_alone or is_group) {
+        doubled = name[..at + 1] + name[at..]
+        if not sound_alike(doubled, name) { missed.push(doubled) }
+      }
+    }
+  }
+
+  // README.md gives this limit. Mending these would change keys that people have stored.
+  expect missed == ["Maccy", "Castless"]
 }
 
 fn found_by(heard: Str) -> List<Int> {

@@ -47,6 +47,8 @@ const stored = """
   Rizzo:RASA/RATSA
   """
 
+pub fn names() -> List<Text> { stored.words().map(entry => "{entry.cut(':').0}") }
+
 // The entries above that these rules no longer give, with what they give instead.
 fn changed_by(rules: Rules) -> List<Text> {
   var changed = List<Text>()
