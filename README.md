@@ -24,6 +24,16 @@ Store each name under all of its keys, and look up all the keys of the name that
 
 Capitals, punctuation, spaces and the Arabic tatweel are ignored, so "O'Neill Smith" is read as "oneillsmith". To find someone by one of their names, use an `Index`. A name with no letters or digits has no keys.
 
+### Doubled consonants
+The English rules usually find a name whether or not a consonant is doubled. A spelling such as "Walssh", which doubles part of a letter group, may still be missed. So may one that doubles a letter that a rule looks for beside its group, as "Ssean" and "Castless" do.
+
+**Some English keys have changed,** so work out again any that you stored for these names. Spaces and punctuation don't count, so they include "Philipp Hall" and "Sean N.". No other name's keys have changed.
+
+| Name | Before | Now |
+|-|-|-|
+| One that has "pph", which now sounds as "ph" does | Sappho was SAPFA | SAFA |
+| "Seann", but not a longer name such as Seanna | SAN | XAN |
+
 ## Finding full names
     import names/soundkeys { Index, english }
 
@@ -125,7 +135,7 @@ They start from what has been read. Reading itself is only tested: which letters
 - That adding an accent that the table doesn't have never changes a name's keys. Greek's iota subscript does change them, since it's read as the letter ι.
 - That a tatweel inside another character is ignored, and that a rule with a tatweel is refused.
 - Splitting a table into lines, reading its rows and contexts, and refusing bad rules. Generated tables, as lists and as text, are compared with a model that follows every pronunciation.
-- That the English rules never give an empty key, join some 70 groups of spellings, find a name whose consonant is doubled, and keep some 40 common names apart.
+- That the English rules never give an empty key, join some 70 groups of spellings, find most names whose consonant is doubled, and keep some 40 common names apart.
 - That the English keys don't change. tests/stored_keys.tests has a name for every row, and a digest of the table.
 - Splitting a full name into words, finding and removing its titles, making its pieces, and giving those their keys. Searches after generated filings and removals are compared with a model that tries every pairing.
 - The index's default limits, and its speed with 100,000 names and with names of forty words.

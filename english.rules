@@ -75,9 +75,10 @@ n         |              |              | N
 
 # P, Q and R
 p         | m            | [bst]        | -                         # Thompson
+p         |              | ph           | -                         # Sappho
 p         |              |              | P
 pf        | ^            |              | F
-ph        | ste          |              | V, F                      # Stephens
+ph        | ste step     |              | V, F                      # Stephens
 ph        |              | [ae]rd       | P                         # Shepherd
 ph        |              |              | F
 ps        | ^            |              | S
@@ -88,7 +89,7 @@ r         |              |              | R
 rh        |              |              | R
 
 # S and T
-s         | ^            | ean$         | X                         # Sean
+s         | ^            | ean$ eann$   | X                         # Sean
 s         |              |              | S
 sc        |              | [eiy]        | S, X (italian)
 sch       |              | [lmnrw]      | X, S                      # Schmidt

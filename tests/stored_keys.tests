@@ -35,9 +35,10 @@ const stored = """
   Holmes:HALMS/HAMS/HALMAS/HAMAS Falk:FALK/FAK Castillo:KASTALA/KASTA
   MacIntyre:MAKANTAR/MASANTAR/MAKANTARA/MASANTARA Macy:MAKA/MASA MacGee:MAGA
   McIntyre:MAKANTAR/MAKANTARA McGee:MAGA Thompson:TAMSAN Campbell:KAMBAL Compton:KAMTAN
-  Pfeiffer:FAFAR Stephens:STAVANS/STAFANS Shepherd:XAPARD/XAPART Phillips:FALAPS Psaltis:SALTAS
-  Iqbal:AKBAL Quinn:KWAN/KAN Jacques:JAKS/AKS/JAKAS/HAKS/AKAS/HAKAS Roque:RAK/RAKA Perham:PARAM
-  Sean:XAN Sciarra:SARA/XARA Schmidt:XMAT/SMAT Fischer:FAXAR/FASKAR Shaw:XA Szabo:SABA/XABA
+  Sappho:SAFA Pfeiffer:FAFAR Stephens:STAVANS/STAFANS Stepphens:STAVANS/STAFANS
+  Shepherd:XAPARD/XAPART Phillips:FALAPS Psaltis:SALTAS Iqbal:AKBAL Quinn:KWAN/KAN
+  Jacques:JAKS/AKS/JAKAS/HAKS/AKAS/HAKAS Roque:RAK/RAKA Perham:PARAM Sean:XAN Seann:XAN
+  Sciarra:SARA/XARA Schmidt:XMAT/SMAT Fischer:FAXAR/FASKAR Shaw:XA Szabo:SABA/XABA
   Castle:KASAL/KASLA Castles:KASALS/KASLAS Johnston:JANSTAN/ANSTAN/JANSAN/HANSTAN/ANSAN/HANSAN
   Mitchell:MACAL Thomas:TAMAS Smith:SMA0/SMAT Horatio:HARAXA/HARATA Tschudi:CADA
   Matthews:MA0AS/MATAS Romanov:RAMANAV/RAMANAF Bower:BAR/BAWAR/BAVAR
@@ -77,5 +78,5 @@ test "each row decides one of those names" {
 
 // No list of names would notice every edit to a set of letters or to a language tag.
 test "no row has changed, apart from its spacing and its comment" {
-  expect codec.hex(sha256.sha256("{english_rows()}"))[..16] == "37a90f23486442cf"
+  expect codec.hex(sha256.sha256("{english_rows()}"))[..16] == "9969f0bec7dd9a29"
 }
