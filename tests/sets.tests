@@ -1,5 +1,7 @@
 // What a set's members are, and that it doesn't matter how a table's accents were typed.
+import random
 import soundkeys { InvalidRule, Rules }
+import unicode
 
 const bad_after = InvalidRule { row: 1, problem: :bad_after }
 
@@ -14,4 +16,88 @@ test "a set can have an accented letter that's one character, or a vowel sign by
   rules = Rules.parse("n | | [e\u{301}o] | X")
   expect rules.keys("né").ranked == ["Xé"] and rules.keys("ne").ranked == ["ne"]
   expect Rules.parse("n | | [\u{905}\u{93f}] | X").keys("n\u{905}").ranked == ["X\u{905}"]
+}
+
+// Why a table is refused, or else the names' keys under it.
+fn outcome(rows: Str, names: [Text]) -> Text {
+  rules = Rules.parse(rows) catch e { return "{e}" }
+  "{names.map(name => rules.keys(name).ranked)}"
+}
+
+// The vowel signs of Thai, Lao, Tibetan, Buginese and Tai Viet that have a combining class.
+const classed_vowels = """
+  \u{e38}\u{e39} \u{eb8}\u{eb9} \u{f71}\u{f72}\u{f74}\u{f7a}\u{f7b}\u{f7c}\u{f7d}\u{f80}
+  \u{1a17}\u{1a18} \u{aab2}\u{aab3}\u{aab4}\u{aab8}\u{aabe}
+  """
+
+test "a vowel sign is the only mark in Unicode that a set parts from the letter before it" {
+  set_time_limit(120s)
+  for code in 0..=0x1ffff {
+    mark = Char.of(u32(code)) else continue
+    kind = unicode.category(mark)
+    if kind is not :nonspacing_mark | :spacing_mark | :enclosing_mark { continue }
+
+    // The next test has the marks that decompose, and no rule may have an invisible one.
+    if unicode.nfkd("{mark}") != "{mark}" or unicode.is_default_ignorable(mark) { continue }
+
+    // These two accents change places unless a mark of class 0 is between them.
+    has_class = unicode.nfd("\u{301}{mark}\u{334}") != "\u{301}{mark}\u{334}"
+    is_vowel = (not has_class and kind is not :enclosing_mark) or classed_vowels.contains("{mark}")
+    expected = if is_vowel { "{[["Xq"], ["X{mark}"]]}" } else { "{bad_after}" }
+    expect (code, outcome("n | | [q{mark}o] | X", ["nq", "n{mark}"])) == (code, expected)
+  }
+}
+
+fn expect_alike(rows: Str, names: [Text]) {
+  as_typed = outcome(rows, names)
+  for retyped in [unicode.nfc(rows), unicode.nfd(rows)] {
+    expect (rows, outcome(retyped, names)) == (rows, as_typed)
+  }
+}
+
+test "any character in Unicode means the same in a table when it's decomposed" {
+  set_time_limit(120s)
+  for code in 0..=0x2ffff {
+    c = Char.of(u32(code)) else continue
+    parts = unicode.nfd("{c}")
+    if parts == "{c}" { continue }
+
+    names = ["{c}n{c}"] + parts.char_list().map(part => "{part}n{part}")
+    for row in ["{c} | | | X", "n | {c} | | X", "n | | [{c}o] | X", "n | [^{c}] | | X"] {
+      expect_alike(row, names)
+    }
+  }
+}
+
+// Letters and marks that compose, reorder or fold in unusual ways.
+const scripts: List<Text> = [
+  "eqêİ\u{323}\u{301}\u{308}\u{344}\u{307}",
+  "αᾳᾴ\u{345}\u{301}\u{323}",
+  "ב\u{fb31}\u{fb2a}\u{5bc}\u{5c1}\u{5b8}",
+  "ড\u{9dc}\u{9bc}\u{9be}\u{9c7}\u{9cb}",
+  "\u{f42}\u{f43}\u{fb7}\u{f71}\u{f72}\u{f73}\u{f74}",
+  "ก\u{e34}\u{e38}\u{e48}",
+  "가각\u{1100}\u{1161}\u{11a8}カ\u{3099}\u{309a}",
+]
+
+test "a table gives the same keys, or is refused alike, composed or decomposed" (seed: u32) {
+  set_time_limit(120s)
+  var rng = random.new(seed)
+  for script in scripts {
+    chars = script.char_list()
+    spellings = List.filled_by(10, _ => {
+      size = 1 + rng.below(3)
+      Text.from_chars(List.filled_by(size, _ => chars[rng.below(chars.size)]))
+    })
+
+    names = spellings.map(spelling => "{spelling}n{spelling}")
+    for spelling in spellings {
+      expect_alike("{spelling} | | | X", names)
+      expect_alike("n | {spelling} | | X", names)
+      expect_alike("n | | [{spelling}] | X", names)
+
+      // The first row hides the second, if it's accepted.
+      expect_alike("n | [{spelling}] | | X\nn | [{unicode.nfd(spelling)}] | | Y", names)
+    }
+  }
 }
