@@ -22,6 +22,7 @@ None.
 16. A match gives the name exactly as I filed it, title and all.
 17. Where neither name has a title, they match just as they would if the index knew no titles.
 18. A name that only a title's letters make exact never comes before one that's exact without them.
+19. A table gives the same keys, or is refused alike, whether its letters and contexts are typed composed or decomposed.
 
 ## Other rules
 The owner has settled these eight.
@@ -45,9 +46,9 @@ These fill in the details.
 - An accent that stands alone isn't a letter, even in a form that Unicode counts as one, such as the half-width voicing mark of katakana.
 - Where Unicode has no one character for an accented letter, such as ẹ́, a table that names it sees two letters: ẹ and then the accent. So it names ẹ too.
 - An accent or a vowel sign that a table names by itself is kept after any letter. Such a vowel sign ends the letter before it, so a table that names सं and ि doesn't find सं in सिंह.
-- An accent that's typed after Greek's iota subscript goes on the ι, as it does in capitals.
+- An accent that's typed after Greek's iota subscript goes on the ι, as it does in capitals. A table's letters and contexts are composed first, for rule 19. So there an accent goes on the ι unless Unicode has one character for them all, as it does for ᾴ.
 - A named letter's accents may be stacked in another order in the name, so a table that names ǖ reads ṻ as ǖ, unless it names ṻ too.
-- In a set, an accent belongs to the letter before it, and a vowel sign is a member of its own.
+- U+0344 is two accents in one character, so at the start of a set it's two members.
 - Letters and digits that stand for themselves are merged like any other sound, so 55 gives 5.
 - A name whose letters are all silent has the empty key. That can't happen with the English rules.
 - The longest rule is chosen before languages are considered. A shorter one isn't tried if the longest has no compatible sound.

@@ -102,6 +102,7 @@ A search only looks at the names that match, but at all of them, whatever its li
 
 - **Letters.** The name is read from left to right. At each position, the rule with the longest letter group whose contexts fit is used, and in a tie, the first. A letter or digit that no rule fits stands for itself, like the a above.
 - **Contexts** are patterns with any white space between them, any of which may fit. A pattern has letters, `[aei]` for one of some letters, `[^aei]` for any other letter, `^` for the start of the name and `$` for its end. An empty context always fits. A letter that's read as two, such as ß or ẹ́, can't go in brackets, so give it a pattern of its own, as in `[hk] ß`.
+- **Marks in a set.** An accent belongs to the letter or vowel sign before it, so the set is refused unless the two compose into one character, as e and its acute do. Accents that come first in a set are members of their own. So is a vowel sign, unless Unicode has one character for it and the letter before it. **A mark counts as a vowel sign if its Unicode combining class is 0 and it doesn't enclose its letter,** and so do all the vowels of Thai, Lao, Tibetan, Buginese and Tai Viet. Any other mark is an accent, including a virama, a nukta and the vowel points of Hebrew and Arabic. It never matters whether a table's letters and contexts are typed composed or decomposed.
 - **Sounds** have commas between them, and `-` is silence. Each character is one sound, so `KS` is two. A run of one sound is merged, even across silent letters.
 - **Languages** follow a sound in parentheses. A sound with none suits all. A key needs one language that all of its sounds share, which is why there's no `JaKVaS` above. If your table leaves a name no such language, it has no keys.
 - **Rank.** A rule's first sound costs 0, its second 1, and so on, and the key with the lowest total comes first. A tie goes to the one with the likelier sound at the last place where they differ.
@@ -133,6 +134,7 @@ They start from what has been read. Reading itself is only tested: which letters
 - Which characters count as letters, accents and digits, and that a capital counts whenever its small letter does. This is tried on every letter, punctuation mark and symbol in Unicode.
 - Dropping accents, choosing the closest letter that a table names, and treating the Turkish ı and İ as i. Generated letters and tables are compared with a model that tries every choice of accents.
 - That adding an accent that the table doesn't have never changes a name's keys. Greek's iota subscript does change them, since it's read as the letter ι.
+- Which marks a set takes for vowel signs, and that a table gives the same keys or is refused alike, composed or decomposed. This is tried on every mark, every character that decomposes, and generated rows.
 - That a tatweel inside another character is ignored, and that a rule with a tatweel is refused.
 - Splitting a table into lines, reading its rows and contexts, and refusing bad rules. Generated tables, as lists and as text, are compared with a model that follows every pronunciation.
 - That the English rules never give an empty key, join some 70 groups of spellings, find most names whose consonant is doubled, and keep some 40 common names apart.

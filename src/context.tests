@@ -106,5 +106,5 @@ test "the members of a set don't split up or run together" {
     for second in members { expect_set_of([first, second]) }
   }
 
-  expect_set_of(["\u{301}", "\u{323}", "e"])
+  expect_set_of(["\u{323}", "\u{301}", "e"])
 }

@@ -19,7 +19,8 @@ pub fn fold(text: Str) -> List<Char> {
 pub fn fold_strictly(text: Str) -> List<Char>? {
   // Decomposing shows the punctuation inside a letter, such as the dot of ŀ.
   if text.chars.all(is_spelling) and unicode.nfkd(text).chars.all(is_spelling) {
-    fold(text)
+    // Otherwise it would matter whether an accent was typed before an iota subscript or after it.
+    fold(unicode.nfc(text))
   } else {
     none
   }
@@ -28,8 +29,9 @@ pub fn fold_strictly(text: Str) -> List<Char>? {
 // Folds the members of a set, each by itself. It returns none if one would be read as several
 // letters, as ß and ẹ́ are, since each of those would then count as a member.
 pub fn fold_members(text: Str) -> List<Char>? {
+  // Composing first means that it doesn't matter how the set was typed.
   var written = List<Text>()
-  for c in text.chars {
+  for c in composed(text.char_list()) {
     if edit written.last() is some(letter) and continues(letter, c) {
       letter.push_char(c)
     } else {
@@ -49,13 +51,26 @@ pub fn fold_members(text: Str) -> List<Char>? {
 // Whether a character is more of the letter before it. A vowel sign isn't, so a set can list those.
 fn continues(letter: Str, c: Char) -> Bool {
   if is_accent(c) { return not letter.chars.all(is_accent) }
-  unicode.nfc("{letter}{c}").char_count() == 1
+  tibetan_pairs.has("{letter}{c}")
 }
 
-// The accents of Latin, Greek and Cyrillic, the Indic nuktas, and katakana's half-width marks.
+// Unicode has one character for each of these, but composing leaves them as two.
+const tibetan_pairs: List<Text> = List
+  .filled_by(0x100, at => Char.of(u32(0xf00 + at)) else never)
+  .map(c => unicode.nfd("{c}"))
+  .filter(parts => parts.char_count() == 2)
+
+// Whether a set takes a character for an accent, which belongs to the letter before it.
 fn is_accent(c: Char) -> Bool {
-  c is '\u{300}'..='\u{36f}' | '\u{93c}' | '\u{9bc}' | '\u{a3c}' | '\u{b3c}' | '\u{ff9e}'
-    | '\u{ff9f}'
+  match c {
+    // Unicode sorts these vowel signs of Thai, Lao, Tibetan, Buginese and Tai Viet like accents.
+    '\u{e38}' | '\u{e39}' | '\u{eb8}' | '\u{eb9}' | '\u{f71}'..='\u{f7d}' | '\u{f80}' => false
+    '\u{1a17}' | '\u{1a18}' | '\u{aab2}'..='\u{aab4}' | '\u{aab8}' | '\u{aabe}' => false
+
+    // The iota subscript, and katakana's half-width marks.
+    '\u{345}' | '\u{ff9e}' | '\u{ff9f}' => true
+    else => unicode.category(c) is :enclosing_mark or (is_mark(c) and not is_vowel_sign(c))
+  }
 }
 
 // Language tags are the same if they differ only in capitals, including Turkish ones.

@@ -18,6 +18,25 @@ test "a set can have an accented letter that's one character, or a vowel sign by
   expect Rules.parse("n | | [\u{905}\u{93f}] | X").keys("n\u{905}").ranked == ["X\u{905}"]
 }
 
+test "accents that come first in a set are members of their own, in either order" {
+  rules = Rules.parse("n | | [{each("\u{301}\u{323}", "\u{323}\u{301}")}e] | X")
+  expect ["n\u{301}", "n\u{323}", "ne"].map(name => rules.keys(name).ranked)
+    == [["X\u{301}"], ["X\u{323}"], ["Xe"]]
+}
+
+test "a vowel sign isn't a member if Unicode has one character for it and the letter before it" {
+  expect Rules.parse("n | | [{each("\u{f42}\u{fb7}", "\u{f71}\u{f72}")}] | X") fails bad_after
+
+  rules = Rules.parse("n | | [\u{b92}\u{bd7}] | X")
+  expect ["n\u{b94}", "n\u{b92}"].map(name => rules.keys(name).ranked)
+    == [["X\u{b94}"], ["n\u{b92}"]]
+}
+
+test "a row's accent goes after its iota subscript, unless one character has them both" {
+  rules = Rules.parse("{each("ᾳ\u{323}", "α\u{323}\u{345}")} | | | X\nᾳ\u{301} | | | Y")
+  expect ["αι\u{323}", "ᾴ"].map(name => rules.keys(name).ranked) == [["X"], ["Y"]]
+}
+
 // Why a table is refused, or else the names' keys under it.
 fn outcome(rows: Str, names: [Text]) -> Text {
   rules = Rules.parse(rows) catch e { return "{e}" }
