@@ -1,5 +1,7 @@
 // A rule as its author writes it, and what can be wrong with one.
 
+import unicode
+
 // One way that a letter group might be said.
 pub data Sound {
   // What it adds to a key. Each character is one sound, so "KS" is two, and "" is silence.
@@ -10,6 +12,11 @@ pub data Sound {
 
 internal fn Sound.suits(self, language: Str) -> Bool {
   @languages.is_empty() or @languages.any(tag => tag == language)
+}
+
+// Whether a character is neither white space nor invisible.
+pub fn is_visible(c: Char) -> Bool {
+  not (c.is_space() or unicode.is_default_ignorable(c) or unicode.category(c) is :control | :format)
 }
 
 pub data Rule {

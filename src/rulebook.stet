@@ -1,7 +1,7 @@
 // Holds a table of rules, and splits a name into the letter groups that they match.
 import ./context { Context }
 import ./letters { Alphabet }
-import ./rule { Problem, Rule, Sound }
+import ./rule { Problem, Rule, Sound, is_visible }
 
 // A rule that has been checked, with its letters folded and its contexts parsed.
 data Entry { group: List<Char>, before: Context, after: Context, sounds: List<Sound> }
@@ -16,6 +16,10 @@ pub type Rulebook {
   // Every letter that a rule names. These keep their accents.
   alphabet: Alphabet,
 }
+  // However a rule was given, none of its sounds can put a stray character in a key.
+  claim every entry in @entries {
+    every sound in entry.sounds { sound.symbols.char_list().all(is_visible) }
+  }
   claim every _, indexes in @by_initial {
     (every index in indexes { index < @entries.size }) and is_rising(indexes)
   }

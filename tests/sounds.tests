@@ -1,5 +1,6 @@
 // Which sounds and language tags a table may have, as a list and as text.
 import soundkeys { InvalidRule, Rule, Rules, Sound }
+import unicode
 
 const bad_sound = InvalidRule { row: 1, problem: :bad_sound }
 const bad_language = InvalidRule { row: 1, problem: :bad_language }
@@ -30,4 +31,62 @@ test "a text can't have another dash for silence, or an invisible character in a
   row = each("h | | | \u{2013}", "h | | | \u{2014}", "c | | | K\u{200b}")
   expect Rules.parse(row) fails bad_sound
   expect Rules.parse("h | | | -").keys("Sarah").ranked == ["sara"]
+}
+
+fn is_unseen(c: Char) -> Bool {
+  c.is_space() or unicode.is_default_ignorable(c) or unicode.category(c) is :control | :format
+}
+
+// Every character that Unicode has assigned or keeps for an invisible one, apart from the letters
+// of scripts that have no capitals.
+fn characters() -> List<Char> {
+  var found = List<Char>()
+  for code in 0..=0x10ffff {
+    c = Char.of(u32(code)) else continue
+    is_dull = unicode.category(c) is :unassigned | :private_use | :other_letter
+    if is_unseen(c) or not is_dull { found.push(c) }
+  }
+
+  found
+}
+
+// The keys of "c" under the rules, or the problem with them.
+fn outcome(rules: fn() -> Rules fails InvalidRule) -> Text {
+  read = rules() catch e { return e.problem.name }
+  read.keys("c").ranked.join("/")
+}
+
+test "a sound with any character is kept, silent or refused, alike in a list and a text" {
+  set_time_limit(120s)
+  for c in characters() {
+    is_dash = unicode.category(c) is :dash_punctuation or c == '\u{2212}'
+    alone = if c == '-' { "S/" } else if is_unseen(c) or is_dash { "bad_sound" } else { "S/{c}" }
+    inside = if is_unseen(c) { "bad_sound" } else if c == 'K' { "S/K" } else { "S/K{c}K" }
+    for (symbols, expected) in [("{c}", alone), ("K{c}K", inside)] {
+      if symbols == "S" { continue }
+      expect (symbols, outcome(() => listing(symbols))) == (symbols, expected)
+
+      // These are part of a text's format.
+      if c is '|' | ',' | '(' | ')' | '#' | '\n' | '\r' | '\u{2028}' | '\u{2029}' { continue }
+      expect (symbols, outcome(() => Rules.parse("c | | | S, {symbols}"))) == (symbols, expected)
+    }
+  }
+}
+
+test "a list's tag can't have any white space, wherever it stands" {
+  for c in characters().filter(c => c.is_space()) {
+    for tag in ["{c}", "{c}german", "german{c}", "german{c}polish"] {
+      expect listing("K", ["dutch", tag]) fails bad_language
+    }
+  }
+}
+
+test "no character in a name puts white space or an invisible character in its key" {
+  set_time_limit(120s)
+  rules = Rules.parse("x | | \u{301} | X")
+  for code in 0..=0x10ffff {
+    c = Char.of(u32(code)) else continue
+    if unicode.category(c) is :unassigned | :private_use and not is_unseen(c) { continue }
+    expect (code, rules.keys("a{c}b").ranked.any(key => key.chars.any(is_unseen))) == (code, false)
+  }
 }
