@@ -23,6 +23,7 @@ None.
 17. Where neither name has a title, they match just as they would if the index knew no titles.
 18. A name that only a title's letters make exact never comes before one that's exact without them.
 19. A table gives the same keys, or is refused alike, whether its letters and contexts are typed composed or decomposed.
+20. No key has white space or an invisible character in it, however its table was given.
 
 ## Other rules
 The owner has settled these eight.
@@ -38,7 +39,9 @@ The owner has settled these eight.
 These fill in the details.
 - A rule is refused if an earlier one for the same letters plainly hides it: each of the earlier one's contexts is empty, or has all of the later one's patterns. To branch, list the sounds in one rule.
 - A rule is refused if its letters or contexts have punctuation or a tatweel, or a `^` or `$` on the wrong side, since it could never match. That includes one inside a character, as in ŀ or ½.
-- Any white space separates a context's patterns. A sound with white space in it is refused, and only a lone hyphen is silence.
+- Any white space separates a context's patterns. In a text, white space around a sound isn't part of it.
+- An invisible character in a sound is one that Unicode calls a control, a format character or default ignorable.
+- A hyphen or a dash among other characters is a sound like any other, so "--" isn't silence.
 - A table's lines may end with LF, CR LF, CR, or Unicode's line or paragraph separator.
 - Capitals don't matter in a table's letters, contexts or language tags. They do in its sounds.
 - ß is always ss, and the Turkish ı and İ are always i, since capitals mustn't change a key. So a table can't tell those apart, even in a language tag. A dot above an i isn't an accent, whatever else the i has.

@@ -103,8 +103,8 @@ A search only looks at the names that match, but at all of them, whatever its li
 - **Letters.** The name is read from left to right. At each position, the rule with the longest letter group whose contexts fit is used, and in a tie, the first. A letter or digit that no rule fits stands for itself, like the a above.
 - **Contexts** are patterns with any white space between them, any of which may fit. A pattern has letters, `[aei]` for one of some letters, `[^aei]` for any other letter, `^` for the start of the name and `$` for its end. An empty context always fits. A letter that's read as two, such as ß or ẹ́, can't go in brackets, so give it a pattern of its own, as in `[hk] ß`.
 - **Marks in a set.** An accent belongs to the letter or vowel sign before it, so the set is refused unless the two compose into one character, as e and its acute do. Accents that come first in a set are members of their own. So is a vowel sign, unless Unicode has one character for it and the letter before it. **A mark counts as a vowel sign if its Unicode combining class is 0 and it doesn't enclose its letter,** and so do all the vowels of Thai, Lao, Tibetan, Buginese and Tai Viet. Any other mark is an accent, including a virama, a nukta and the vowel points of Hebrew and Arabic. It never matters whether a table's letters and contexts are typed composed or decomposed.
-- **Sounds** have commas between them, and `-` is silence. Each character is one sound, so `KS` is two. A run of one sound is merged, even across silent letters.
-- **Languages** follow a sound in parentheses. A sound with none suits all. A key needs one language that all of its sounds share, which is why there's no `JaKVaS` above. If your table leaves a name no such language, it has no keys.
+- **Sounds** have commas between them, and `-` is silence. Each character is one sound, so `KS` is two. A run of one sound is merged, even across silent letters. A sound is refused if it has white space or an invisible character, or if it's only another dash, such as an en dash or a minus sign. A list's sounds follow the same rules, and there `""` is silence too.
+- **Languages** follow a sound in parentheses. A sound with none suits all. In a list, each language is a tag of its own, and one that's blank or has white space is refused. A key needs one language that all of its sounds share, which is why there's no `JaKVaS` above. If your table leaves a name no such language, it has no keys.
 - **Rank.** A rule's first sound costs 0, its second 1, and so on, and the key with the lowest total comes first. A tie goes to the one with the likelier sound at the last place where they differ.
 - **Accents** are dropped, and ø, ł, æ and the like become o, l and ae, except in a letter that your table names. If you name ü anywhere, it's a letter of its own everywhere, so give it a rule. It also stands for ü with further accents, so a row for ê serves ế, ễ and ệ too. If you name several such letters, the one that keeps the most accents wins, and in a tie, the one whose accents come first in Unicode's decomposition, as the dot of ệ comes before its circumflex. An accent that you name by itself is kept after any letter.
 
@@ -121,7 +121,7 @@ They start from what has been read. Reading itself is only tested: which letters
 - **One language.** Each key is made of one sound from each part, those sounds share a language, and a run of one sound is merged.
 - **The best keys.** The keys are distinct, within the limit, and the best that there are, in the order given under Rank.
 - **Cuts.** A result says that it was cut off exactly when it leaves out one of the name's keys, and then it has as many as the limit allows. A name with no letters has no keys.
-- **Your table.** `Rules.new` keeps all of your rules in order, with each rule's sounds in order, and `Rules.parse` keeps all that it reads. A rule that can be read is only refused if it has no letters, no sounds or a blank tag, or could never be used. That bad rules are refused is only tested.
+- **Your table.** `Rules.new` keeps all of your rules in order, with each rule's sounds in order and a lone hyphen as silence, and `Rules.parse` keeps all that it reads. A rule that can be read is only refused if it has no letters, no sounds, a bad sound or a bad tag, or could never be used. That bad rules are refused is only tested.
 - **English.** The English rules give a key to every name that has a letter.
 - **The best matches.** A search returns the best matches that there are, in order, within the limit and each id once. Each has its name as filed and the figures of its best pairing, unless it has the same letters. It says that it was cut off exactly when it leaves a match out, and then it has as many as the limit allows. Splitting a name into words and pieces, and giving each piece its keys, is only tested.
 - **The same letters.** A filed name that has letters is matched by any name with the same ones, with all three figures 0. Only other matches with all three 0 can push it past the limit. Titles count among those letters, so "Mrs Parks" is an exact match for "Mr Sparks".

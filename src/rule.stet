@@ -4,7 +4,7 @@ import unicode
 
 // One way that a letter group might be said.
 pub data Sound {
-  // What it adds to a key. Each character is one sound, so "KS" is two, and "" is silence.
+  // What it adds to a key. Each character is one sound, so "KS" is two. "" and "-" are silence.
   symbols: Text,
   // The languages in which it's said that way. With none, it suits every language.
   languages: List<Text> = [],
@@ -17,6 +17,19 @@ internal fn Sound.suits(self, language: Str) -> Bool {
 // Whether a character is neither white space nor invisible.
 pub fn is_visible(c: Char) -> Bool {
   not (c.is_space() or unicode.is_default_ignorable(c) or unicode.category(c) is :control | :format)
+}
+
+// A lone dash or minus sign was meant for silence, but only the hyphen is that.
+pub fn is_sound(symbols: Str) -> Bool {
+  chars = symbols.char_list()
+  if chars is [c] and c != '-' and is_dash(c) { return false }
+  chars.all(is_visible)
+}
+
+fn is_dash(c: Char) -> Bool { c == '\u{2212}' or unicode.category(c) is :dash_punctuation }
+
+pub fn is_tag(tag: Str) -> Bool {
+  not tag.is_blank() and not tag.char_list().any(c => c.is_space())
 }
 
 pub data Rule {
@@ -47,7 +60,7 @@ Problem is Shown {
       :bad_after => "the context after has to be patterns such as s$ or [aeiou], with no letter like ß in brackets"
       :no_sounds => "there has to be at least one sound, even if it's silence"
       :bad_sound => "the sounds have to be written like this: K, SH (french german), -"
-      :bad_language => "a language tag is blank"
+      :bad_language => "each language tag has to be one word, with no white space"
       :never_used => "an earlier rule for the same letters fits wherever this one does"
     }
   }

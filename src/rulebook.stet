@@ -1,7 +1,7 @@
 // Holds a table of rules, and splits a name into the letter groups that they match.
 import ./context { Context }
 import ./letters { Alphabet }
-import ./rule { Problem, Rule, Sound, is_visible }
+import ./rule { Problem, Rule, Sound, is_sound, is_tag, is_visible }
 
 // A rule that has been checked, with its letters folded and its contexts parsed.
 data Entry { group: List<Char>, before: Context, after: Context, sounds: List<Sound> }
@@ -59,17 +59,19 @@ pub fn Rulebook.add(edit self, rule: Rule) fails Problem {
 }
 
 fn compile(rule: Rule) -> Entry fails Problem {
-  claim if succeeds { result.is_from(rule) } else { not is_well_formed(rule) }
+  claim succeeds == is_well_formed(rule)
+  claim if succeeds { result.is_from(rule) }
 
   group = letters.fold_strictly(rule.letters) else fail :bad_letters
   if group.is_empty() { fail :bad_letters }
   before = context.parse(rule.before, :before) else fail :bad_before
   after = context.parse(rule.after, :after) else fail :bad_after
   if rule.sounds.is_empty() { fail :no_sounds }
-  if rule.sounds.any(sound => sound.languages.any(tag => tag.is_blank())) { fail :bad_language }
+  if not rule.sounds.all(sound => is_sound(sound.symbols)) { fail :bad_sound }
+  if not rule.sounds.all(sound => sound.languages.all(tag => is_tag(tag))) { fail :bad_language }
 
   sounds = rule.sounds.map(sound => Sound {
-    symbols: sound.symbols,
+    symbols: if sound.symbols == "-" { "" } else { sound.symbols },
     languages: sound.languages.map(tag => letters.fold_tag(tag)),
   })
 
@@ -201,7 +203,11 @@ spec fn Entry.is_from(self, rule: Rule) -> Bool {
     and context.parse(rule.after, :after) == @after
     and @sounds.size == rule.sounds.size
     and every i, sound in rule.sounds {
-      @sounds[i].symbols == sound.symbols
+      (if sound.symbols == "-" {
+        @sounds[i].symbols == ""
+      } else {
+        @sounds[i].symbols == sound.symbols
+      })
         and @sounds[i].languages.size == sound.languages.size
         and every j, tag in sound.languages { @sounds[i].languages[j] == letters.fold_tag(tag) }
     }
@@ -213,7 +219,7 @@ pub spec fn is_well_formed(rule: Rule) -> Bool {
     and context.parse(rule.after, :after) is not none
     and rule.sounds.size > 0
     and every sound in rule.sounds {
-      every tag in sound.languages { not tag.is_blank() }
+      is_sound(sound.symbols) and every tag in sound.languages { is_tag(tag) }
     }
 }
 
