@@ -119,6 +119,7 @@ They start from what has been read. Reading itself is only tested: which letters
 - **Capitals and punctuation.** Two names have the same keys if they differ only in punctuation, symbols, spaces and tatweels (U+0640), or if their letters, accents and digits are the same after Unicode's case folding.
 - **The right rule.** A name's letters are split into parts, from start to end. Each part uses the longest rule whose letters and contexts fit there, and the first of several that are as long. A letter that no rule fits stands for itself.
 - **One language.** Each key is made of one sound from each part, those sounds share a language, and a run of one sound is merged.
+- **No stray characters.** No table puts white space or an invisible character in a key: each character of a key is either visible or one of the name's own letters. That those letters are all visible is only tested.
 - **The best keys.** The keys are distinct, within the limit, and the best that there are, in the order given under Rank.
 - **Cuts.** A result says that it was cut off exactly when it leaves out one of the name's keys, and then it has as many as the limit allows. A name with no letters has no keys.
 - **Your table.** `Rules.new` keeps all of your rules in order, with each rule's sounds in order and a lone hyphen as silence, and `Rules.parse` keeps all that it reads. A rule that can be read is only refused if it has no letters, no sounds, a bad sound or a bad tag, or could never be used. That bad rules are refused is only tested.
@@ -136,6 +137,7 @@ They start from what has been read. Reading itself is only tested: which letters
 - That adding an accent that the table doesn't have never changes a name's keys. Greek's iota subscript does change them, since it's read as the letter ι.
 - Which marks a set takes for vowel signs, and that a table gives the same keys or is refused alike, composed or decomposed. This is tried on every mark, every character that decomposes, and generated rows.
 - That a tatweel inside another character is ignored, and that a rule with a tatweel is refused.
+- Which characters a sound or a tag may have, alike in a list and a text. This is tried on every space, invisible character, punctuation mark and symbol in Unicode.
 - Splitting a table into lines, reading its rows and contexts, and refusing bad rules. Generated tables, as lists and as text, are compared with a model that follows every pronunciation.
 - That the English rules never give an empty key, join some 70 groups of spellings, find most names whose consonant is doubled, and keep some 40 common names apart.
 - That the English keys don't change. tests/stored_keys.tests has a name for every row, and a digest of the table.

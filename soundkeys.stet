@@ -152,6 +152,26 @@ pub proof fn punctuation_is_ignored(rules: Rules, a: Str, b: Str, limit: Limit) 
   capitals_are_ignored(rules, a, b, limit)
 }
 
+// No table puts white space or an invisible character in a key. A letter that no rule fits stands
+// for itself, and it's only tested that a name's letters are all visible.
+pub proof fn keys_are_visible(rules: Rules, name: Str, limit: Limit) {
+  claim if rules.book.letters_of(name) returns spelling and rules.keys(name, limit) returns keys {
+    every key in keys.ranked {
+      every c in key.char_list() { rule.is_visible(c) or spelling.has(c) }
+    }
+  }
+
+  if rules.book.letters_of(name) returns spelling
+      and rules.book.split(spelling) returns steps
+      and rules.keys(name, limit) returns keys {
+    prove every key in keys.ranked {
+      every c in key.char_list() { pronunciation.can_sound(steps, c) }
+    } by {
+      ranking.has_only_their_sounds(steps, key)
+    }
+  }
+}
+
 // The build tries each of the English rules.
 const is_english_spoken: Bool = english.book.speaks("english")
 

@@ -48,6 +48,12 @@ pub spec fn has_no_repeats(symbols: [Char]) -> Bool {
   every i in 1..symbols.size { symbols[i - 1] != symbols[i] }
 }
 
+pub spec fn can_sound(steps: [Step], symbol: Char) -> Bool {
+  any step in steps {
+    any sound in step.sounds { sound.symbols.char_list().has(symbol) }
+  }
+}
+
 pub spec fn is_among(key: [Char], keys: [Text]) -> Bool {
   any text in keys { text.char_list() == key }
 }
@@ -89,6 +95,18 @@ pub proof fn stays_better(a: [Size], b: [Size], choice: Size) {
 pub proof fn ignores_later_choices(steps: [Step], choices: [Size], later: [Size], count: Int) {
   require count <= choices.size
   claim spoken(steps, choices + later, count) == spoken(steps, choices, count)
+}
+
+pub proof fn speaks_only_its_sounds(steps: [Step], choices: [Size], count: Int) {
+  claim every symbol in spoken(steps, choices, count) { can_sound(steps, symbol) }
+
+  if count > 0 { speaks_only_its_sounds(steps, choices, count - 1) }
+}
+
+pub proof fn merging_adds_nothing(symbols: [Char]) {
+  claim every symbol in merged(symbols) { symbols.has(symbol) }
+
+  if symbols.size > 0 { merging_adds_nothing(symbols[..symbols.size - 1]) }
 }
 
 // Merging the start of a key early changes nothing.

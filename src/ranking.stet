@@ -219,3 +219,15 @@ proof fn best_comes_next(steps: [Step], keys: [Text], key: Text, best: [Size]) {
   require key.char_list() == key_of(steps, best), best.size <= 1 << 48
   claim are_best_first(steps, keys + [key])
 }
+
+pub proof fn has_only_their_sounds(steps: [Step], key: Str) {
+  require is_key(steps, key)
+  claim every symbol in key.char_list() { pronunciation.can_sound(steps, symbol) }
+
+  prove every choices: List<Size> {
+    every symbol in key_of(steps, choices) { pronunciation.can_sound(steps, symbol) }
+  } by {
+    pronunciation.speaks_only_its_sounds(steps, choices, steps.size)
+    pronunciation.merging_adds_nothing(spoken(steps, choices, steps.size))
+  }
+}
