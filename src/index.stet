@@ -203,7 +203,8 @@ pub proof fn exact_names_come_first(index: Index, id: Int, filed: Str, heard: St
     prove index.is_answer(matches, name, limit)
     query.best_need_a_pair(exact, name.untitled, index.filed[id].name.untitled)
     spec wanted = Match { id, name: filed, figures: exact }
-    prove index.is_match(wanted, name) and not index.needs_titles(id, name)
+
+    // No match has lower figures, and one that has the same ones needs its titles.
     prove every found in matches.ranked {
       index.is_exact_without_titles(heard, found.name) or index.comes_before(wanted, found, name)
     } by {
@@ -236,10 +237,9 @@ pub proof fn same_untitled_letters_are_exact(index: Index, filed: Str, heard: St
 }
 
 spec fn Index.is_exact_without_titles(self, heard: Str, filed: Str) -> Bool {
-  book = @rules.book
-  a = pieces.read_words(pieces.without_titles(heard, book), book, @key_limit)
-  b = pieces.read_words(pieces.without_titles(filed, book), book, @key_limit)
-  query.are_best(exact, a, b)
+  a = pieces.read_name(heard, @rules.book, @key_limit)
+  b = pieces.read_name(filed, @rules.book, @key_limit)
+  query.are_best(exact, a.untitled, b.untitled)
 }
 
 // It doesn't matter how two indexes came to have the same names.

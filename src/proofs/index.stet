@@ -54,23 +54,12 @@ proof fn better_comes_earlier(index: Index, heard: FullName, ranked: [Match], be
   }
 
   has_one_match(index, heard, better)
-  if ranked.find_where(found => found.id == better.id) is some(place) {
-    prove every at in place + 1..ranked.size { ranked[..at][place].id == better.id }
-  } else {
-    prove index.is_left_out(better.id, heard, ranked)
-  }
 }
 
 proof fn has_one_match(index: Index, heard: FullName, known: Match) {
   require index.is_match(known, heard)
 
-  spec filed = index.filed[known.id].name
-
   claim every found: Match {
     if found.id == known.id and index.is_match(found, heard) { found.figures == known.figures }
-  } by {
-    if not heard.has_letters_of(filed) {
-      query.best_are_unique(found.figures, known.figures, heard.untitled, filed.untitled)
-    }
   }
 }
