@@ -113,7 +113,7 @@ The English rules take about 3 microseconds for a typical name. Time and memory 
 Limit their tables too. Each of a table's languages is searched by itself, and time grows with the square of the number of sounds or tags in a rule: with 300 sounds, a name of 100 letters takes 15 seconds. A table of 300,000 surnames loads in under a second, and then takes 2 ms for each name.
 
 ## What's proved
-These hold for every table, name and limit. The claims are in soundkeys.stet and src/index.stet, on `split` in src/rulebook.stet and on `without_titles` in src/pieces.stet. They take Stet's std and unicode packages on trust.
+These hold for every table, name and limit. The claims are in soundkeys.stet and src/index.stet, on `Rulebook` and `split` in src/rulebook.stet and on `without_titles` in src/pieces.stet. They take Stet's std and unicode packages on trust.
 
 They start from what has been read. Reading itself is only tested: which letters a name has, what a table's rows and contexts say, and which tags name the same language.
 - **Capitals and punctuation.** Two names have the same keys if they differ only in punctuation, symbols, spaces and tatweels (U+0640), or if their letters, accents and digits are the same after Unicode's case folding.
@@ -127,7 +127,7 @@ They start from what has been read. Reading itself is only tested: which letters
 - **The best matches.** A search returns the best matches that there are, in order, within the limit and each id once. Each has its name as filed and the figures of its best pairing, unless it has the same letters. It says that it was cut off exactly when it leaves a match out, and then it has as many as the limit allows. Splitting a name into words and pieces, and giving each piece its keys, is only tested.
 - **The same letters.** A filed name that has letters is matched by any name with the same ones, with all three figures 0. Only other matches with all three 0 can push it past the limit. Titles count among those letters, so "Mrs Parks" is an exact match for "Mr Sparks".
 - **Exact names first.** A name that's exact without titles comes before every name that isn't, so none of those can push it past the limit. That includes any name that has letters left after the step that removes titles, if the heard name is left with the same ones.
-- **Titles.** Any other two names are compared by just what's left after the step that removes titles, and that step leaves a name with no title alone. That it removes every title and nothing else is only tested. So it isn't proved that different names never match just because they share a title.
+- **Titles.** Any other two names are compared by just what's left after the step that removes titles, and that step leaves a name with no title alone. That it removes every title, each "and" between two, and nothing else is only tested. So it isn't proved that different names never match just because they share a title.
 - **Only what's filed now.** Filing or removing changes the name under that id and no other, and removing says whether there was one. Two indexes with the same rules, key limit and names under each id give the same results.
 - **No panics.** No name or table makes a call panic or run forever, though one can run out of memory. A limit below 1 does panic, in your own code, so check any that comes from outside. `stet add` repeats the proof that nothing panics, which can take a minute or two.
 
