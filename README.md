@@ -126,8 +126,8 @@ They start from what has been read. Reading itself is only tested: which letters
 - **English.** The English rules give a key to every name that has a letter.
 - **The best matches.** A search returns the best matches that there are, in order, within the limit and each id once. Each has its name as filed and the figures of its best pairing, unless it has the same letters. It says that it was cut off exactly when it leaves a match out, and then it has as many as the limit allows. Splitting a name into words and pieces, and giving each piece its keys, is only tested.
 - **The same letters.** A filed name that has letters is matched by any name with the same ones, with all three figures 0. Only other matches with all three 0 can push it past the limit. Titles count among those letters, so "Mrs Parks" is an exact match for "Mr Sparks".
-- **Exact names first.** A name that's exact without titles comes before every name that isn't, so none of those can push it past the limit. That includes any name that has letters left after the step that removes titles, if the heard name is left with the same ones.
 - **Titles.** Any other two names are compared by just what's left after the step that removes titles, and that step leaves a name with no title alone. That it removes every title, each "and" between two, and nothing else is only tested. So it isn't proved that different names never match just because they share a title.
+- **Exact names first.** A name that's exact without titles comes before every name that isn't, so none of those can push it past the limit. That includes any name that has letters left after the step that removes titles, if the heard name is left with the same ones.
 - **Only what's filed now.** Filing or removing changes the name under that id and no other, and removing says whether there was one. Two indexes with the same rules, key limit and names under each id give the same results.
 - **No panics.** No name or table makes a call panic or run forever, though one can run out of memory. A limit below 1 does panic, in your own code, so check any that comes from outside. `stet add` repeats the proof that nothing panics, which can take a minute or two.
 
