@@ -2,30 +2,31 @@
 // is wrong, or if a job takes so much longer than usual that a slow machine wouldn't explain it.
 import random { Rng }
 import soundkeys { Figures, Index, english }
+import ../tests/draw { pick }
 
-const given_names = """
+const given_names: List<Str> = """
   Mary James Maria John Robert Patricia Michael Jennifer David Linda William Elizabeth Richard Ann
   Joseph Susan Thomas Jessica Carlos Sarah Daniel Karen Matthew Nancy Mohammed Lisa Mark Margaret
   Paul Sandra Steven Ashley Andrew Emily José Michelle Kevin Catherine Brian Priya George Wei Sean
-  """
+  """.words()
+  .list()
 
-const common_surnames = """
+const common_surnames: List<Str> = """
   Smith Johnson Williams Brown Jones Garcia Miller Davis Rodriguez Martinez Lee Patel Nguyen Moore
   O'Neill Knight Schmidt Kowalski Muñoz Thompson Wright Clark Young MacDonald Chen Singh Murphy
-  """
+  """.words()
+  .list()
 
-const surname_starts = """
+const surname_starts: List<Str> = """
   Ash Black Brad Carl Church Dal East Fair Gold Green Hart Hol John Kings Lang Mar Mill Nor Oak Pet
   Red Rich Sand Schwar Stan Thorn Under Wal West Whit Wood Zim Bel Cast Dom Fern Gar Jan Kov Lom
-  """
+  """.words()
+  .list()
 
-const surname_middles = "a e i o er en el ing and is or al"
-const surname_ends = "son ton ley man berg ski ez ini ford wood field stein ov ham well by er s"
+const surname_middles: List<Str> = "a e i o er en el ing and is or al".words().list()
 
-fn pick(edit rng: Rng, options: Str) -> Text {
-  words = options.words().list()
-  words[rng.below(words.size)]
-}
+const surname_ends: List<Str> =
+  "son ton ley man berg ski ez ini ford wood field stein ov ham well by er s".words().list()
 
 fn surname(edit rng: Rng) -> Text {
   if rng.below(4) == 0 { return pick(edit rng, common_surnames) }

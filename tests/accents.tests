@@ -2,6 +2,8 @@
 import random { Rng }
 import soundkeys { Rule, Rules, Sound, english }
 import unicode
+import ./draw { some_of }
+import ./helpers { scripts }
 
 // A name's keys under a table whose rows have semicolons between them. They mustn't depend on the
 // order of the rows, or on whether the name is composed.
@@ -104,12 +106,6 @@ fn naming(letters: [Text]) -> Rules {
   Rules.new([Rule { letters: "x", after: letters.join(" "), sounds: [Sound { symbols: "X" }] }])
 }
 
-// Some of the options, in any order, and perhaps more than once.
-fn some_of(edit rng: Rng, options: Str, at_most: Int) -> Text {
-  chars = options.char_list()
-  Text.from_chars(List.filled_by(rng.below(at_most + 1), _ => chars[rng.below(chars.size)]))
-}
-
 // Every way to keep some of the accents, with the most first, and then the earliest.
 fn selections(accents: [Char]) -> List<List<Char>> {
   [first, ..] = accents else return [[]]
@@ -170,15 +166,6 @@ test "a letter is read as the model reads it, however it's typed" (seed: u32) {
     }
   }
 }
-
-// Letters and marks that compose, reorder or fold in unusual ways, a script or two at a time.
-const scripts: List<(Text, Text)> = [
-  ("eoqêệơ", "\u{31b}\u{323}\u{329}\u{301}\u{302}\u{303}\u{20dd}"),
-  ("iİıøǿæßα", "\u{307}\u{323}\u{301}\u{308}\u{20dd}"),
-  ("কড", "\u{9bc}\u{9be}\u{9bf}\u{9c7}\u{9cb}\u{9cd}\u{982}"),
-  ("ㄱㅏ가각かが", "\u{3099}\u{302e}\u{301}"),
-  ("باآ", "\u{64e}\u{650}\u{651}\u{653}\u{654}"),
-]
 
 // A table's letter groups, and some names that have much in common with them.
 fn random_spellings(edit rng: Rng, letters: Str, marks: Str) -> (List<Text>, List<Text>) {

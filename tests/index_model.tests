@@ -2,6 +2,7 @@
 import random { Rng }
 import soundkeys { Figures, Index, Limit, Match, Matches, Rules, english }
 import unicode
+import ./draw { pick }
 
 // The model's words are in small letters, so a piece is read as just the letters that it has.
 data Piece { start: Int, end: Int, letters: Text, keys: List<Text> }
@@ -99,7 +100,14 @@ fn all_matches(heard: Person, people: Map<Int, Person>) -> List<Match> {
   by_words[..exact_count] + by_titles.sorted_by(m => m.id) + by_words[exact_count..]
 }
 
-fn pick(edit rng: Rng, options: [Str]) -> Text { options[rng.below(options.size)] }
+// A search has to give as many of the model's matches as each of several limits allows.
+fn expect_model_matches(index: Index, heard: Person, people: Map<Int, Person>) {
+  all = all_matches(heard, people)
+  for limit in [1, 2, 8, max(all.size - 1, 1), max(all.size, 1)] {
+    expect index.search(heard.text, limit)
+      == Matches { ranked: copy all.first_items(limit), is_cut_off: all.size > limit }
+  }
+}
 
 // With so few sounds, pieces often share keys at several places, have the empty key or have none.
 fn random_rules(edit rng: Rng) -> Rules {
@@ -192,11 +200,7 @@ test "after each change, a search gives the model's best matches and reports any
     }
 
     heard = random_person(edit rng, rules, key_limit)
-    all = all_matches(heard, people)
-    for limit in [1, max(all.size - 1, 1), max(all.size, 1)] {
-      expect index.search(heard.text, limit)
-        == Matches { ranked: copy all.first_items(limit), is_cut_off: all.size > limit }
-    }
+    expect_model_matches(index, heard, people)
   }
 }
 
@@ -223,13 +227,7 @@ test "names with the same letters but other titles are ranked as the model ranks
     index.file(id, people[id].text)
   }
 
-  for _, heard in people {
-    all = all_matches(heard, people)
-    for limit in [1, 2, 8] {
-      expect index.search(heard.text, limit)
-        == Matches { ranked: copy all.first_items(limit), is_cut_off: all.size > limit }
-    }
-  }
+  for _, heard in people { expect_model_matches(index, heard, people) }
 }
 
 // Some of these only make a letter together with the one before them.

@@ -1,10 +1,11 @@
 // Compares the package with a plain model that follows every pronunciation to its end.
 import random { Rng }
 import soundkeys { InvalidRule, Keys, Rule, Rules, Sound }
+import ./draw { word }
 
 const languages: List<Text> = ["dutch", "german", "polish"]
 
-const alphabet: List<Text> = ["a", "b", "c"]
+const alphabet = "abc"
 
 // The model doesn't parse patterns. It spells out every text that one stands for, with a ^ or a $
 // for the edge of the name.
@@ -66,14 +67,6 @@ fn all_keys(rules: [Row], name: Str) -> List<Text> {
 
 // Tables and names use so few letters and sounds that rules often compete and branches often meet.
 
-fn pick(edit rng: Rng, options: [Text]) -> Text { options[rng.below(options.size)] }
-
-fn word(edit rng: Rng, options: [Text], size: Int) -> Text {
-  var text = ""
-  for _ in 0..size { text.add(pick(edit rng, options)) }
-  text
-}
-
 fn random_pattern(edit rng: Rng, start: Str, end: Str) -> Pattern {
   is_anchored = rng.below(3) == 0
   var written = "", texts: List<Text> = [""]
@@ -83,8 +76,8 @@ fn random_pattern(edit rng: Rng, start: Str, end: Str) -> Pattern {
     is_negated = rng.below(3) == 0
     written.add(if is_negated { "[^{listed}]" } else if size > 1 { "[{listed}]" } else { listed })
 
-    allowed = alphabet.filter(letter => listed.contains(letter) != is_negated)
-    texts = texts.flat_map(text => allowed.map(letter => text + letter))
+    allowed = alphabet.char_list().filter(letter => listed.contains("{letter}") != is_negated)
+    texts = texts.flat_map(text => allowed.map(letter => "{text}{letter}"))
   }
 
   if not is_anchored { return Pattern { written, texts } }
@@ -104,7 +97,7 @@ fn random_row(edit rng: Rng) -> Row {
   var sounds = List<Sound>()
   for _ in 0..=rng.below(3) {
     size = rng.below(3)
-    symbols = word(edit rng, ["K", "S", "ʃ"], size)
+    symbols = word(edit rng, "KSʃ", size)
     is_tagged = rng.below(3) == 0
     sounds.push(Sound {
       symbols,

@@ -2,6 +2,8 @@
 import random
 import soundkeys { InvalidRule, Rules }
 import unicode
+import ./draw { word }
+import ./helpers { scripts }
 
 const bad_after = InvalidRule { row: 1, problem: :bad_after }
 
@@ -88,27 +90,14 @@ test "any character in Unicode means the same in a table when it's decomposed" {
   }
 }
 
-// Letters and marks that compose, reorder or fold in unusual ways.
-const scripts: List<Text> = [
-  "eqêİ\u{323}\u{301}\u{308}\u{344}\u{307}",
-  "αᾳᾴ\u{345}\u{301}\u{323}",
-  "ב\u{fb31}\u{fb2a}\u{5bc}\u{5c1}\u{5b8}",
-  "ড\u{9dc}\u{9bc}\u{9be}\u{9c7}\u{9cb}",
-  "\u{f42}\u{f43}\u{fb7}\u{f71}\u{f72}\u{f73}\u{f74}",
-  "ก\u{e34}\u{e38}\u{e48}",
-  "가각\u{1100}\u{1161}\u{11a8}カ\u{3099}\u{309a}",
-]
-
 test "a table gives the same keys, or is refused alike, composed or decomposed" (seed: u32) {
   set_time_limit(120s)
   var rng = random.new(seed)
-  for script in scripts {
-    chars = script.char_list()
-    spellings = List.filled_by(10, _ => {
-      size = 1 + rng.below(3)
-      Text.from_chars(List.filled_by(size, _ => chars[rng.below(chars.size)]))
-    })
 
+  // This isn't among the scripts, since decomposing a name can take an accent off its iota.
+  greek: (Text, Text) = ("αᾳᾴ", "\u{345}\u{301}\u{323}")
+  for (letters, marks) in scripts + [greek] {
+    spellings = List.filled_by(15, i => word(edit rng, letters + marks, 1 + i % 3))
     names = spellings.map(spelling => "{spelling}n{spelling}")
     for spelling in spellings {
       expect_alike("{spelling} | | | X", names)
