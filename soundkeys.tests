@@ -1,3 +1,5 @@
+import ./tests/helpers { outcome }
+
 fn sound(symbols: Str, languages: Str = "") -> Sound {
   Sound { symbols, languages: languages.words().map(tag => "{tag}") }
 }
@@ -131,21 +133,21 @@ test "only a lone hyphen is silence" {
   expect Rules.parse("a | | | -").keys("ab").ranked == ["b"]
 }
 
-fn refusal(line: Str) -> Text {
-  _ = Rules.parse(line) catch e { return "{e.problem}" }
-  "accepted"
+fn message_for(text: Str) -> Text? {
+  if outcome(() => Rules.parse(text)) is :refused(e) { "{e.problem}" } else { none }
 }
 
-test refusal {
-  "a' | | | A"                           => "the letter group has to be letters, with no spaces or punctuation"
-  "a | $ | | A"                          => "the context before has to be patterns such as ^mc or [aeiou], with no letter like ß in brackets"
-  "a | | ^ | A"                          => "the context after has to be patterns such as s$ or [aeiou], with no letter like ß in brackets"
-  "a | | |"                              => "there has to be at least one sound, even if it's silence"
-  "a | | | A B"                          => "the sounds have to be written like this: K, SH (french german), -"
-  "a | | | A\na | | | B"                 => "an earlier rule for the same letters fits wherever this one does"
+test message_for {
+  "a' | | | A"           => "the letter group has to be letters, with no spaces or punctuation"
+  "a | $ | | A"          => "the context before has to be patterns such as ^mc or [aeiou], with no letter like ß in brackets"
+  "a | | ^ | A"          => "the context after has to be patterns such as s$ or [aeiou], with no letter like ß in brackets"
+  "a | | |"              => "there has to be at least one sound, even if it's silence"
+  "a | | | A B"          => "the sounds have to be written like this: K, SH (french german), -"
+  "a | | | A\na | | | B" => "an earlier rule for the same letters fits wherever this one does"
+}
 
-  // A table that's pasted from a web page may be lined up with no-break spaces.
-  "a\u{a0}|\u{a0}|\u{a0}e\u{a0}|\u{a0}A" => "accepted"
+test "a table that's pasted from a web page may be lined up with no-break spaces" {
+  expect Rules.parse("a\u{a0}|\u{a0}|\u{a0}e\u{a0}|\u{a0}A") succeeds
 }
 
 // This is why no name is left without a key: whichever rules fit, English can say them all.

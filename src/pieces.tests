@@ -1,13 +1,4 @@
-import ./rule { Rule, Sound }
-
-fn book_naming(groups: [Str]) -> Rulebook {
-  var book = Rulebook.new()
-  for group in groups {
-    book.add(Rule { letters: group, sounds: [Sound { symbols: "X" }] })
-  }
-
-  book
-}
+import ./rulebook { book_of, says }
 
 fn words(text: Str) -> Text { words_of(text, Rulebook.new()).join("|") }
 
@@ -29,7 +20,8 @@ test "a minus sign, a soft hyphen, a zero-width space and a wide comma don't sep
 
 // Each piece's letters, between its start and its end. The name as written is in brackets.
 fn shown(text: Str) -> Text {
-  name = read_name(text, book_naming(["é", "\u{9cb}", "\u{ddc}", "\u{d9a}\u{dca}"]), 8)
+  book = book_of(["é", "\u{9cb}", "\u{ddc}", "\u{d9a}\u{dca}"].map(group => says(group, "X")))
+  name = read_name(text, book, 8)
   all = name.untitled.pieces.map(piece => "{piece.words.start}{piece.letters}{piece.words.end}")
   (all + ["[{name.letters}]"]).join(" ")
 }

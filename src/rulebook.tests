@@ -1,8 +1,8 @@
-fn says(group: Str, symbols: Str, before: Str = "", after: Str = "") -> Rule {
+pub fn says(group: Str, symbols: Str, before: Str = "", after: Str = "") -> Rule {
   Rule { letters: group, before, after, sounds: [Sound { symbols }] }
 }
 
-fn book_of(rules: [Rule]) -> Rulebook {
+pub fn book_of(rules: [Rule]) -> Rulebook {
   var book = Rulebook.new()
   for rule in rules { book.add(rule) }
   book

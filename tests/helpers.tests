@@ -1,4 +1,16 @@
 // What the tests of several subjects share.
+import soundkeys { InvalidRule, Problem, Rules }
+
+// Why a table is refused, or else the keys that it gives each of some names.
+pub type Outcome = refused(InvalidRule) | keys(List<List<Text>>)
+
+pub fn outcome(load: fn() -> Rules fails InvalidRule, names: [Text] = []) -> Outcome {
+  rules = load() catch e { return :refused(e) }
+  :keys(names.map(name => rules.keys(name).ranked))
+}
+
+// The refusal of a table's first row.
+pub fn invalid(problem: Problem) -> InvalidRule { InvalidRule { row: 1, problem } }
 
 // Letters, and marks for them, that compose, reorder or fold in unusual ways. A row has just a
 // script or two, so that what's drawn from it often meets.

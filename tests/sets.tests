@@ -1,17 +1,15 @@
 // What a set's members are, and that it doesn't matter how a table's accents were typed.
 import random
-import soundkeys { InvalidRule, Rules }
+import soundkeys { Rules }
 import unicode
 import ./draw { word }
-import ./helpers { scripts }
-
-const bad_after = InvalidRule { row: 1, problem: :bad_after }
+import ./helpers { Outcome, invalid, outcome, scripts }
 
 test "a set can't split an accent from its letter" {
-  expect Rules.parse("\u{5e0} | | [\u{5d1}\u{5bc}\u{5e4}\u{5bc}] | M") fails bad_after
+  expect Rules.parse("\u{5e0} | | [\u{5d1}\u{5bc}\u{5e4}\u{5bc}] | M") fails invalid(:bad_after)
 
   letter = each("a\u{1dc4}", "\u{5e9}\u{5c1}", "\u{c9c}\u{cbc}", "\u{30ab}\u{309a}")
-  expect Rules.parse("n | | [{letter}o] | X") fails bad_after
+  expect Rules.parse("n | | [{letter}o] | X") fails invalid(:bad_after)
 }
 
 test "a set can have an accented letter that's one character, or a vowel sign by itself" {
@@ -27,7 +25,9 @@ test "accents that come first in a set are members of their own, in either order
 }
 
 test "a vowel sign isn't a member if Unicode has one character for it and the letter before it" {
-  expect Rules.parse("n | | [{each("\u{f42}\u{fb7}", "\u{f71}\u{f72}")}] | X") fails bad_after
+  expect Rules.parse("n | | [{each("\u{f42}\u{fb7}", "\u{f71}\u{f72}")}] | X") fails invalid(
+    :bad_after
+  )
 
   rules = Rules.parse("n | | [\u{b92}\u{bd7}] | X")
   expect ["n\u{b94}", "n\u{b92}"].map(name => rules.keys(name).ranked)
@@ -37,12 +37,6 @@ test "a vowel sign isn't a member if Unicode has one character for it and the le
 test "a row's accent goes after its iota subscript, unless one character has them both" {
   rules = Rules.parse("{each("ᾳ\u{323}", "α\u{323}\u{345}")} | | | X\nᾳ\u{301} | | | Y")
   expect ["αι\u{323}", "ᾴ"].map(name => rules.keys(name).ranked) == [["X"], ["Y"]]
-}
-
-// Why a table is refused, or else the names' keys under it.
-fn outcome(rows: Str, names: [Text]) -> Text {
-  rules = Rules.parse(rows) catch e { return "{e}" }
-  "{names.map(name => rules.keys(name).ranked)}"
 }
 
 // The vowel signs of Thai, Lao, Tibetan, Buginese and Tai Viet that have a combining class.
@@ -64,15 +58,21 @@ test "a vowel sign is the only mark in Unicode that a set parts from the letter 
     // These two accents change places unless a mark of class 0 is between them.
     has_class = unicode.nfd("\u{301}{mark}\u{334}") != "\u{301}{mark}\u{334}"
     is_vowel = (not has_class and kind is not :enclosing_mark) or classed_vowels.contains("{mark}")
-    expected = if is_vowel { "{[["Xq"], ["X{mark}"]]}" } else { "{bad_after}" }
-    expect (code, outcome("n | | [q{mark}o] | X", ["nq", "n{mark}"])) == (code, expected)
+    expected: Outcome = if is_vowel {
+      :keys([["Xq"], ["X{mark}"]])
+    } else {
+      :refused(invalid(:bad_after))
+    }
+
+    found = outcome(() => Rules.parse("n | | [q{mark}o] | X"), ["nq", "n{mark}"])
+    expect (code, found) == (code, expected)
   }
 }
 
 fn expect_alike(rows: Str, names: [Text]) {
-  as_typed = outcome(rows, names)
+  as_typed = outcome(() => Rules.parse(rows), names)
   for retyped in [unicode.nfc(rows), unicode.nfd(rows)] {
-    expect (rows, outcome(retyped, names)) == (rows, as_typed)
+    expect (rows, outcome(() => Rules.parse(retyped), names)) == (rows, as_typed)
   }
 }
 

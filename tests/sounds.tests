@@ -1,9 +1,7 @@
 // Which sounds and language tags a table may have, as a list and as text.
-import soundkeys { InvalidRule, Rule, Rules, Sound }
+import soundkeys { Rule, Rules, Sound }
 import unicode
-
-const bad_sound = InvalidRule { row: 1, problem: :bad_sound }
-const bad_language = InvalidRule { row: 1, problem: :bad_language }
+import ./helpers { Outcome, invalid, outcome }
 
 // A list whose c has this as its second sound.
 fn listing(symbols: Str, languages: List<Text> = []) -> Rules {
@@ -14,7 +12,7 @@ fn listing(symbols: Str, languages: List<Text> = []) -> Rules {
 }
 
 test "a list can't have a stray character in a sound" {
-  expect listing(each(" K", "S K", "K\u{a0}", "K\u{200b}", "\u{2013}")) fails bad_sound
+  expect listing(each(" K", "S K", "K\u{a0}", "K\u{200b}", "\u{2013}")) fails invalid(:bad_sound)
 }
 
 test "in a list, a lone hyphen and the empty sound are silence" {
@@ -22,14 +20,14 @@ test "in a list, a lone hyphen and the empty sound are silence" {
 }
 
 test "a list can't have two languages in one tag" {
-  expect listing("K", ["german polish"]) fails bad_language
-  expect "{bad_language}"
+  expect listing("K", ["german polish"]) fails invalid(:bad_language)
+  expect "{invalid(:bad_language)}"
     == "row 1 of the rules: each language tag has to be one word, with no white space"
 }
 
 test "a text can't have another dash for silence, or an invisible character in a sound" {
   row = each("h | | | \u{2013}", "h | | | \u{2014}", "c | | | K\u{200b}")
-  expect Rules.parse(row) fails bad_sound
+  expect Rules.parse(row) fails invalid(:bad_sound)
   expect Rules.parse("h | | | -").keys("Sarah").ranked == ["sara"]
 }
 
@@ -50,25 +48,26 @@ fn characters() -> List<Char> {
   found
 }
 
-// The keys of "c" under the rules, or the problem with them.
-fn outcome(rules: fn() -> Rules fails InvalidRule) -> Text {
-  read = rules() catch e { return e.problem.name }
-  read.keys("c").ranked.join("/")
-}
-
 test "a sound with any character is kept, silent or refused, alike in a list and a text" {
   set_time_limit(120s)
   for c in characters() {
     is_dash = unicode.category(c) is :dash_punctuation or c == '\u{2212}'
-    alone = if c == '-' { "S/" } else if is_unseen(c) or is_dash { "bad_sound" } else { "S/{c}" }
-    inside = if is_unseen(c) { "bad_sound" } else if c == 'K' { "S/K" } else { "S/K{c}K" }
-    for (symbols, expected) in [("{c}", alone), ("K{c}K", inside)] {
+    alone: Text? = if c == '-' { "" } else if is_unseen(c) or is_dash { none } else { "{c}" }
+    inside: Text? = if is_unseen(c) { none } else if c == 'K' { "K" } else { "K{c}K" }
+    for (symbols, second_key) in [("{c}", alone), ("K{c}K", inside)] {
       if symbols == "S" { continue }
-      expect (symbols, outcome(() => listing(symbols))) == (symbols, expected)
+      expected: Outcome = if second_key is some(key) {
+        :keys([["S", key]])
+      } else {
+        :refused(invalid(:bad_sound))
+      }
+
+      expect (symbols, outcome(() => listing(symbols), ["c"])) == (symbols, expected)
 
       // These are part of a text's format.
       if c is '|' | ',' | '(' | ')' | '#' | '\n' | '\r' | '\u{2028}' | '\u{2029}' { continue }
-      expect (symbols, outcome(() => Rules.parse("c | | | S, {symbols}"))) == (symbols, expected)
+      as_text = outcome(() => Rules.parse("c | | | S, {symbols}"), ["c"])
+      expect (symbols, as_text) == (symbols, expected)
     }
   }
 }
@@ -76,7 +75,7 @@ test "a sound with any character is kept, silent or refused, alike in a list and
 test "a list's tag can't have any white space, wherever it stands" {
   for c in characters().filter(c => c.is_space()) {
     for tag in ["{c}", "{c}german", "german{c}", "german{c}polish"] {
-      expect listing("K", ["dutch", tag]) fails bad_language
+      expect listing("K", ["dutch", tag]) fails invalid(:bad_language)
     }
   }
 }

@@ -1,7 +1,8 @@
 // What counts in a name's spelling and what doesn't, as a caller sees it.
 import random
-import soundkeys { InvalidRule, Rule, Rules, Sound, english }
+import soundkeys { Rule, Rules, Sound, english }
 import unicode
+import ./helpers { invalid, outcome }
 
 // With no rules, each letter stands for itself, so a key shows just what was read.
 fn read_as(name: Str) -> Text { Rules.new([]).keys(name).ranked.join(" ") }
@@ -52,13 +53,13 @@ test "a tatweel inside a character is ignored, and its accents go to the letter 
 }
 
 test "a rule with a tatweel is refused" {
-  expect Rules.parse("مـح | | | M") fails InvalidRule { row: 1, problem: :bad_letters }
+  expect Rules.parse("مـح | | | M") fails invalid(:bad_letters)
 
   for c in "\u{640}{accented_tatweels}".chars {
-    expect Rules.parse("a{c} | | | A") fails InvalidRule { row: 1, problem: :bad_letters }
+    expect Rules.parse("a{c} | | | A") fails invalid(:bad_letters)
     for context in ["{c}", "b{c}", "[b{c}]", "[^{c}]"] {
-      expect Rules.parse("a | {context} | | A") fails InvalidRule { row: 1, problem: :bad_before }
-      expect Rules.parse("a | | {context} | A") fails InvalidRule { row: 1, problem: :bad_after }
+      expect Rules.parse("a | {context} | | A") fails invalid(:bad_before)
+      expect Rules.parse("a | | {context} | A") fails invalid(:bad_after)
     }
   }
 }
@@ -193,19 +194,18 @@ test "capitals and punctuation never affect the keys, wherever they are" (seed: 
   }
 }
 
+fn with_rule_for(letters: Str) -> Rules {
+  Rules.new([Rule { letters, sounds: [Sound { symbols: "X" }] }])
+}
+
 test "a rule is refused whenever it would be with its characters written out in full" {
   set_time_limit(120s)
   for code in 0..=0x10ffff {
     c = Char.of(u32(code)) else continue
     in_full = unicode.nfkd("{c}")
-    if in_full == "{c}" or is_accepted(in_full) { continue }
-    expect (code, is_accepted("{c}")) == (code, false)
+    if in_full == "{c}" or outcome(() => with_rule_for(in_full)) is :keys(_) { continue }
+    expect (code, outcome(() => with_rule_for("{c}"))) == (code, :refused(invalid(:bad_letters)))
   }
-}
-
-fn is_accepted(letters: Str) -> Bool {
-  _ = Rules.new([Rule { letters, sounds: [Sound { symbols: "X" }] }]) catch _ { return false }
-  true
 }
 
 fn is_one_language(a: Str, b: Str) -> Bool {
