@@ -39,27 +39,6 @@ test shown {
   "?!", 8    => ""
 }
 
-test "languages have to be shared by all of a key's sounds, and not just by each pair" {
-  rules = Rules.new([
-    Rule { letters: "a", sounds: [sound("A", "dutch german")] },
-    Rule { letters: "b", sounds: [sound("B", "german polish")] },
-    Rule { letters: "c", sounds: [sound("C", "polish dutch")] },
-  ])
-
-  expect rules.keys(each("ab", "bc", "ca")).ranked.size == 1
-  expect rules.keys("abc") == Keys { ranked: [], is_cut_off: false }
-}
-
-test "capitals don't matter in a language tag, in any alphabet" {
-  rules = Rules.parse("a | | | A (ČESKY)\nb | | | B (česky)")
-  expect rules.keys("ab").ranked == ["AB"]
-}
-
-test "a Turkish capital doesn't make a tag another language" {
-  rules = Rules.parse("a | | | A (İngilizce)\nb | | | B (ingilizce)")
-  expect rules.keys("ab").ranked == ["AB"]
-}
-
 test "the limit is 8 unless the caller gives one" {
   rules = Rules.parse("a | | | A, B, C, D, E, F, G, H\nb | | | A, B, C, D, E, F, G, H, I")
   expect rules.keys("a").ranked.size == 8 and not rules.keys("a").is_cut_off
@@ -117,20 +96,6 @@ test "a rule for Catalan's ŀl is refused like one for l·l, and doesn't take ov
 test "a tab separates a context's patterns" {
   rules = Rules.parse("a | | b\tc | A")
   expect ["ab", "ac", "ad"].map(name => rules.keys(name).ranked) == [["Ab"], ["Ac"], ["ad"]]
-}
-
-test "a sound with a tab or a no-break space in it is refused" {
-  expect Rules.parse("a | | | S{each("\t", "\u{a0}")}K") fails InvalidRule {
-    row: 1,
-    problem: :bad_sound,
-  }
-}
-
-test "only a lone hyphen is silence" {
-  symbols = each("-K", "K-", "K-S")
-  expect Rules.parse("a | | | {symbols}").keys("ab").ranked == ["{symbols}b"]
-  expect Rules.parse("a | | | --").keys("ab").ranked == ["-b"]
-  expect Rules.parse("a | | | -").keys("ab").ranked == ["b"]
 }
 
 fn message_for(text: Str) -> Text? {

@@ -17,15 +17,3 @@ test "a row needs four columns and a sound" {
   expect parse(each("a", "a | | A", "a | | | A |")) fails :bad_columns
   expect parse("a | | |") fails :no_sounds
 }
-
-test "a malformed sound is refused" {
-  sounds = each("A B", "A,", ", A", "(x)", "A ()", "A (x", "A x)", "A (x, y)", "A (x) B (y)")
-  expect parse("a | | | {sounds}") fails :bad_sound
-}
-
-test "a sound with any white space in it is refused" {
-  for code in 0..=0x3000 {
-    c = Char.of(u32(code)) else never
-    if c.is_space() { expect parse("a | | | S{c}K") fails :bad_sound }
-  }
-}

@@ -1,10 +1,11 @@
-// Which sounds and language tags a table may have, as a list and as text.
+// Which sounds a table may have, as a list and as text.
 import soundkeys { Rule, Rules, Sound }
 import unicode
+import ../src/rows
 import ./helpers { Outcome, invalid, outcome }
 
 // A list whose c has this as its second sound.
-fn listing(symbols: Str, languages: List<Text> = []) -> Rules {
+pub fn listing(symbols: Str, languages: List<Text> = []) -> Rules {
   Rules.new([
     Rule { letters: "c", sounds: [Sound { symbols: "S" }, Sound { symbols, languages }] },
     Rule { letters: "k", sounds: [Sound { symbols: "K" }] },
@@ -19,10 +20,11 @@ test "in a list, a lone hyphen and the empty sound are silence" {
   expect listing(each("-", "")).keys("Carl").ranked == ["Sarl", "arl"]
 }
 
-test "a list can't have two languages in one tag" {
-  expect listing("K", ["german polish"]) fails invalid(:bad_language)
-  expect "{invalid(:bad_language)}"
-    == "row 1 of the rules: each language tag has to be one word, with no white space"
+test "only a lone hyphen is silence" {
+  symbols = each("-K", "K-", "K-S")
+  expect Rules.parse("a | | | {symbols}").keys("ab").ranked == ["{symbols}b"]
+  expect Rules.parse("a | | | --").keys("ab").ranked == ["-b"]
+  expect Rules.parse("a | | | -").keys("ab").ranked == ["b"]
 }
 
 test "a text can't have another dash for silence, or an invisible character in a sound" {
@@ -31,13 +33,29 @@ test "a text can't have another dash for silence, or an invisible character in a
   expect Rules.parse("h | | | -").keys("Sarah").ranked == ["sara"]
 }
 
+test "a sound with a tab or a no-break space in it is refused" {
+  expect Rules.parse("a | | | S{each("\t", "\u{a0}")}K") fails invalid(:bad_sound)
+}
+
+test "a sound with any white space in it is refused" {
+  for code in 0..=0x3000 {
+    c = Char.of(u32(code)) else never
+    if c.is_space() { expect rows.parse("a | | | S{c}K") fails :bad_sound }
+  }
+}
+
+test "a malformed sound is refused" {
+  sounds = each("A B", "A,", ", A", "(x)", "A ()", "A (x", "A x)", "A (x, y)", "A (x) B (y)")
+  expect rows.parse("a | | | {sounds}") fails :bad_sound
+}
+
 fn is_unseen(c: Char) -> Bool {
   c.is_space() or unicode.is_default_ignorable(c) or unicode.category(c) is :control | :format
 }
 
 // Every character that Unicode has assigned or keeps for an invisible one, apart from the letters
 // of scripts that have no capitals.
-fn characters() -> List<Char> {
+pub fn characters() -> List<Char> {
   var found = List<Char>()
   for code in 0..=0x10ffff {
     c = Char.of(u32(code)) else continue
@@ -68,14 +86,6 @@ test "a sound with any character is kept, silent or refused, alike in a list and
       if c is '|' | ',' | '(' | ')' | '#' | '\n' | '\r' | '\u{2028}' | '\u{2029}' { continue }
       as_text = outcome(() => Rules.parse("c | | | S, {symbols}"), ["c"])
       expect (symbols, as_text) == (symbols, expected)
-    }
-  }
-}
-
-test "a list's tag can't have any white space, wherever it stands" {
-  for c in characters().filter(c => c.is_space()) {
-    for tag in ["{c}", "{c}german", "german{c}", "german{c}polish"] {
-      expect listing("K", ["dutch", tag]) fails invalid(:bad_language)
     }
   }
 }

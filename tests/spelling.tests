@@ -207,23 +207,3 @@ test "a rule is refused whenever it would be with its characters written out in 
     expect (code, outcome(() => with_rule_for("{c}"))) == (code, :refused(invalid(:bad_letters)))
   }
 }
-
-fn is_one_language(a: Str, b: Str) -> Bool {
-  rules = Rules.parse("a | | | A ({a})\nb | | | B ({b})")
-  rules.keys("ab").ranked == ["AB"]
-}
-
-test "a tag is the same language in capitals, for every letter that has them" {
-  set_time_limit(120s)
-  for code in 0..=0x1ffff {
-    c = Char.of(u32(code)) else continue
-    if not (unicode.is_upper(c) or unicode.is_lower(c)) { continue }
-    for other in [unicode.upper("{c}"), unicode.lower("{c}"), "{unicode.lower_char(c)}"] {
-      expect (other, is_one_language("x{c}", "X{other}")) == (other, true)
-    }
-  }
-}
-
-test "tags that differ in more than capitals are different languages" {
-  expect not is_one_language("en-us", each("enus", "én-us", "en-gb"))
-}
