@@ -82,10 +82,6 @@ test "a bad line is reported by its number, counting comments and blank lines" {
     == "row 3 of the rules: there have to be four columns: letters | before | after | sounds"
 }
 
-test "a set can't hold ß, which would stand for one s" {
-  expect Rules.parse("a | | [ßh]e | O") fails InvalidRule { row: 1, problem: :bad_after }
-}
-
 test "a rule for Catalan's ŀl is refused like one for l·l, and doesn't take over every ll" {
   expect Rules.parse("{each("l·l", "ŀl")} | | | L") fails InvalidRule {
     row: 1,

@@ -1,5 +1,3 @@
-import unicode
-
 // Whether a context fits when the letter group starts right after `left`.
 fn fits_left(context: Str, left: Str) -> Bool {
   parsed = parse(context, :before) else panic("not a context")
@@ -52,7 +50,7 @@ test "any white space separates patterns" {
 }
 
 test "a malformed context is refused" {
-  text = each("[ab", "ab]", "[]", "[^]", "[^^a]", "[a[b]]", "[a-z]", "a,b", "o'", "a^", "$a")
+  text = each("a,b", "o'", "a^", "$a")
   expect parse(text, each(Side.all)) is none
 }
 
@@ -63,48 +61,4 @@ test "an edge on the wrong side is refused, since it could never fit" {
 test "a context lists the letters that it names" {
   parsed = parse("^ñ[^ae]ch b", :before) else panic("not a context")
   expect parsed.spellings().map(letters => Text.from_chars(letters)) == ["ñ", "a", "e", "ch", "b"]
-}
-
-// A set of these letters is refused if one of them is read as several, and otherwise has just them.
-fn expect_set_of(members: [Text]) {
-  alone = members.map(member => letters.fold(member))
-  parsed = parse("[{members.join("")}]", :after)
-  expected: Context? = if alone.all(folded => folded.size == 1) {
-    slot = Slot.one_of(alone.map(folded => folded[0]))
-    Context { patterns: [Pattern { slots: [slot], is_anchored: false }] }
-  } else {
-    none
-  }
-
-  expect (members, parsed) == (members, expected)
-}
-
-test "any letter in Unicode means the same in a set as it does alone, or is refused" {
-  set_time_limit(120s)
-  for code in 0..=0x1ffff {
-    c = Char.of(u32(code)) else continue
-    if unicode.is_letter(c) and parse("{c}", :after) is not none { expect_set_of(["{c}"]) }
-  }
-}
-
-test "the members of a set don't split up or run together" {
-  members = [
-    "a",
-    "ß",
-    "u\u{308}",
-    "J\u{30c}",
-    "ẹ\u{301}",
-    "ㄱ",
-    "ㅏ",
-    "ｶﾞ",
-    "か\u{3099}",
-    "क",
-    "क\u{93c}",
-    "\u{93f}",
-  ]
-  for first in members {
-    for second in members { expect_set_of([first, second]) }
-  }
-
-  expect_set_of(["\u{323}", "\u{301}", "e"])
 }

@@ -1,9 +1,18 @@
-// What a set's members are, and that it doesn't matter how a table's accents were typed.
-import random
+// What a set's members are, and which sets are refused.
 import soundkeys { Rules }
 import unicode
-import ./draw { word }
-import ./helpers { Outcome, invalid, outcome, scripts }
+import ../src/context { Context, Pattern, Side, Slot }
+import ../src/letters
+import ./helpers { Outcome, invalid, outcome }
+
+test "a malformed set is refused" {
+  text = each("[ab", "ab]", "[]", "[^]", "[^^a]", "[a[b]]", "[a-z]")
+  expect context.parse(text, each(Side.all)) is none
+}
+
+test "a set can't hold ß, which would stand for one s" {
+  expect Rules.parse("a | | [ßh]e | O") fails invalid(:bad_after)
+}
 
 test "a set can't split an accent from its letter" {
   expect Rules.parse("\u{5e0} | | [\u{5d1}\u{5bc}\u{5e4}\u{5bc}] | M") fails invalid(:bad_after)
@@ -34,11 +43,6 @@ test "a vowel sign isn't a member if Unicode has one character for it and the le
     == [["X\u{b94}"], ["n\u{b92}"]]
 }
 
-test "a row's accent goes after its iota subscript, unless one character has them both" {
-  rules = Rules.parse("{each("ᾳ\u{323}", "α\u{323}\u{345}")} | | | X\nᾳ\u{301} | | | Y")
-  expect ["αι\u{323}", "ᾴ"].map(name => rules.keys(name).ranked) == [["X"], ["Y"]]
-}
-
 // The vowel signs of Thai, Lao, Tibetan, Buginese and Tai Viet that have a combining class.
 const classed_vowels = """
   \u{e38}\u{e39} \u{eb8}\u{eb9} \u{f71}\u{f72}\u{f74}\u{f7a}\u{f7b}\u{f7c}\u{f7d}\u{f80}
@@ -52,7 +56,7 @@ test "a vowel sign is the only mark in Unicode that a set parts from the letter 
     kind = unicode.category(mark)
     if kind is not :nonspacing_mark | :spacing_mark | :enclosing_mark { continue }
 
-    // The next test has the marks that decompose, and no rule may have an invisible one.
+    // decomposition.tests has the marks that decompose, and no rule may have an invisible one.
     if unicode.nfkd("{mark}") != "{mark}" or unicode.is_default_ignorable(mark) { continue }
 
     // These two accents change places unless a mark of class 0 is between them.
@@ -69,43 +73,46 @@ test "a vowel sign is the only mark in Unicode that a set parts from the letter 
   }
 }
 
-fn expect_alike(rows: Str, names: [Text]) {
-  as_typed = outcome(() => Rules.parse(rows), names)
-  for retyped in [unicode.nfc(rows), unicode.nfd(rows)] {
-    expect (rows, outcome(() => Rules.parse(retyped), names)) == (rows, as_typed)
+// A set of these letters is refused if one of them is read as several, and otherwise has just them.
+fn expect_set_of(members: [Text]) {
+  alone = members.map(member => letters.fold(member))
+  parsed = context.parse("[{members.join("")}]", :after)
+  expected: Context? = if alone.all(folded => folded.size == 1) {
+    slot = Slot.one_of(alone.map(folded => folded[0]))
+    Context { patterns: [Pattern { slots: [slot], is_anchored: false }] }
+  } else {
+    none
   }
+
+  expect (members, parsed) == (members, expected)
 }
 
-test "any character in Unicode means the same in a table when it's decomposed" {
+test "any letter in Unicode means the same in a set as it does alone, or is refused" {
   set_time_limit(120s)
-  for code in 0..=0x2ffff {
+  for code in 0..=0x1ffff {
     c = Char.of(u32(code)) else continue
-    parts = unicode.nfd("{c}")
-    if parts == "{c}" { continue }
-
-    names = ["{c}n{c}"] + parts.char_list().map(part => "{part}n{part}")
-    for row in ["{c} | | | X", "n | {c} | | X", "n | | [{c}o] | X", "n | [^{c}] | | X"] {
-      expect_alike(row, names)
-    }
+    if unicode.is_letter(c) and context.parse("{c}", :after) is not none { expect_set_of(["{c}"]) }
   }
 }
 
-test "a table gives the same keys, or is refused alike, composed or decomposed" (seed: u32) {
-  set_time_limit(120s)
-  var rng = random.new(seed)
-
-  // This isn't among the scripts, since decomposing a name can take an accent off its iota.
-  greek: (Text, Text) = ("αᾳᾴ", "\u{345}\u{301}\u{323}")
-  for (letters, marks) in scripts + [greek] {
-    spellings = List.filled_by(15, i => word(edit rng, letters + marks, 1 + i % 3))
-    names = spellings.map(spelling => "{spelling}n{spelling}")
-    for spelling in spellings {
-      expect_alike("{spelling} | | | X", names)
-      expect_alike("n | {spelling} | | X", names)
-      expect_alike("n | | [{spelling}] | X", names)
-
-      // The first row hides the second, if it's accepted.
-      expect_alike("n | [{spelling}] | | X\nn | [{unicode.nfd(spelling)}] | | Y", names)
-    }
+test "the members of a set don't split up or run together" {
+  members = [
+    "a",
+    "ß",
+    "u\u{308}",
+    "J\u{30c}",
+    "ẹ\u{301}",
+    "ㄱ",
+    "ㅏ",
+    "ｶﾞ",
+    "か\u{3099}",
+    "क",
+    "क\u{93c}",
+    "\u{93f}",
+  ]
+  for first in members {
+    for second in members { expect_set_of([first, second]) }
   }
+
+  expect_set_of(["\u{323}", "\u{301}", "e"])
 }
