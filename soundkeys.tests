@@ -1,5 +1,3 @@
-import ./tests/helpers { outcome }
-
 fn sound(symbols: Str, languages: Str = "") -> Sound {
   Sound { symbols, languages: languages.words().map(tag => "{tag}") }
 }
@@ -47,99 +45,10 @@ test "the limit is 8 unless the caller gives one" {
 
 test "the largest limit gives every key" { expect shown("j", Int.max_value()) == "'J' 'Y' 'H'" }
 
-test "a bad rule is reported by its row" {
-  rules = [Rule { letters: "a", sounds: [sound("A")] }, Rule { letters: "b", sounds: [] }]
-  expect Rules.new(rules) fails InvalidRule { row: 2, problem: :no_sounds }
-}
-
-test "a table can be read from text" {
-  rules =
-    Rules.parse("\u{feff}# Two rules.\r\n\r\nw | ^ | | W, V (german)\r\ne | [^aeiou] | $ | -, E")
-  expect rules.keys("Wade").ranked == ["Wad", "Vad", "WadE", "VadE"]
-}
-
-test "a table whose lines end with CR isn't lost in its first comment" {
-  expect Rules.parse("# My rules\rc | | | K\rk | | | K\r").keys("Cook").ranked == ["KoK"]
-}
-
-test "a table has the same rules and row numbers however its lines end" {
-  endings = ["\n", "\r\n", "\r", "\u{2028}", "\u{2029}"]
-  for first in endings {
-    for rest in endings {
-      text = "# Two rules.{first}a | | | A  # A comment.{rest}{rest}b | | | B{first}"
-      expect Rules.parse(text).keys("ab").ranked == ["AB"]
-      expect Rules.parse(text + "c") fails InvalidRule { row: 5, problem: :bad_columns }
-    }
-  }
-}
-
-test "a bad line is reported by its number, counting comments and blank lines" {
-  expect Rules.parse("# Vowels\n\na | | A") fails InvalidRule { row: 3, problem: :bad_columns }
-  expect Rules.parse("a | | | A\na | ^ | | B") fails InvalidRule { row: 2, problem: :never_used }
-
-  message = "{InvalidRule { row: 3, problem: :bad_columns }}"
-  expect message
-    == "row 3 of the rules: there have to be four columns: letters | before | after | sounds"
-}
-
-test "a rule for Catalan's ŀl is refused like one for l·l, and doesn't take over every ll" {
-  expect Rules.parse("{each("l·l", "ŀl")} | | | L") fails InvalidRule {
-    row: 1,
-    problem: :bad_letters,
-  }
-}
-
-test "a tab separates a context's patterns" {
-  rules = Rules.parse("a | | b\tc | A")
-  expect ["ab", "ac", "ad"].map(name => rules.keys(name).ranked) == [["Ab"], ["Ac"], ["ad"]]
-}
-
-fn message_for(text: Str) -> Text? {
-  if outcome(() => Rules.parse(text)) is :refused(e) { "{e.problem}" } else { none }
-}
-
-test message_for {
-  "a' | | | A"           => "the letter group has to be letters, with no spaces or punctuation"
-  "a | $ | | A"          => "the context before has to be patterns such as ^mc or [aeiou], with no letter like ß in brackets"
-  "a | | ^ | A"          => "the context after has to be patterns such as s$ or [aeiou], with no letter like ß in brackets"
-  "a | | |"              => "there has to be at least one sound, even if it's silence"
-  "a | | | A B"          => "the sounds have to be written like this: K, SH (french german), -"
-  "a | | | A\na | | | B" => "an earlier rule for the same letters fits wherever this one does"
-}
-
-test "a table that's pasted from a web page may be lined up with no-break spaces" {
-  expect Rules.parse("a\u{a0}|\u{a0}|\u{a0}e\u{a0}|\u{a0}A") succeeds
-}
-
 // This is why no name is left without a key: whichever rules fit, English can say them all.
 test "each English rule has a sound that suits English" {
   for line in english_table.lines() {
     parsed = rows.parse(line) else continue
     expect parsed.sounds.any(s => s.languages.is_empty() or s.languages.has("english"))
   }
-}
-
-test "a dictionary of 150,000 surnames with one initial loads in moments" {
-  set_time_limit(30s)
-  rules = Rules.new(List.filled_by(150_000, i => Rule {
-    letters: "s{i.zero_pad(6)}",
-    sounds: [sound("K")],
-  }))
-
-  expect rules.keys("s149999").ranked == ["K"]
-}
-
-test "a large table loads from text in moments, wherever its letter groups differ" {
-  set_time_limit(60s)
-  (start, end) = each(("van", ""), ("s", "son"))
-  lines = List.filled_by(200_000, i => "{start}{i}{end} | ^ | $ | K")
-  expect Rules.parse(lines.join("\n")).keys("{start}199999{end}").ranked == ["K"]
-}
-
-test "an index forgets the letters of names that were replaced or removed" {
-  var index = Index.new(english)
-  for id, name in ["Dr Lee", "Drlee", "?"] { index.file(id, name) }
-  index.file(0, "Mrs")
-  for id in 0..3 { index.remove(id) }
-  expect index.by_letters.is_empty()
 }

@@ -207,3 +207,7 @@ test "a rule is refused whenever it would be with its characters written out in 
     expect (code, outcome(() => with_rule_for("{c}"))) == (code, :refused(invalid(:bad_letters)))
   }
 }
+
+test "a rule for Catalan's ŀl is refused like one for l·l, and doesn't take over every ll" {
+  expect Rules.parse("{each("l·l", "ŀl")} | | | L") fails invalid(:bad_letters)
+}
