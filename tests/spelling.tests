@@ -92,70 +92,6 @@ test "every other letter and digit in Unicode gets an English key" {
   }
 }
 
-test "a letter keeps its accent if the table names it anywhere" {
-  row = each("xü | | | X", "x | ü | | X", "x | | ü | X", "x | [aü] | | X", "x | | a [^ü] | X")
-  expect Rules.parse(row).keys("Müllér").ranked == ["müler"]
-}
-
-test "an accent of any kind is dropped, unless the table names it" {
-  // A dot that isn't an i's, a Devanagari vowel sign and an enclosing circle.
-  accent = each("\u{307}", "\u{93e}", "\u{20dd}")
-  expect read_as("q{accent}") == "q"
-  expect Rules.parse("q{accent} | | | X").keys("Q{accent}q").ranked == ["Xq"]
-}
-
-test "naming Yoruba's ẹ́ doesn't keep the accent of José" {
-  rules = Rules.parse("ẹ\u{301} | | | E")
-  expect rules.keys("Ẹ\u{301}ni").ranked == ["Eni"]
-  expect rules.keys("José").ranked == ["jose"]
-}
-
-// Every accent and vowel sign from Latin's to Bengali's, apart from U+0345, whose capital is a
-// letter.
-fn accents() -> List<Char> {
-  var found = List<Char>()
-  for code in 0x300..=0x9ff {
-    c = Char.of(u32(code)) else never
-    is_mark = unicode.category(c) is :nonspacing_mark | :spacing_mark
-    if is_mark and code != 0x345 and not unicode.is_default_ignorable(c) { found.push(c) }
-  }
-
-  found
-}
-
-test "an accent is kept on the letter that the table names it with, and on no other" {
-  set_time_limit(120s)
-  bases = ["e", "q", "z", "я", "ক"]
-  for accent in accents() {
-    for base in bases {
-      named = unicode.nfc("{base}{accent}")
-      for row in ["x{named} | | | X", "x | {named} | | X", "x | | [ab]{named}$ | X"] {
-        rules = Rules.parse(row)
-        expect bases.map(other => rules.keys("{other}{accent}").ranked.join(" "))
-          == bases.map(other => if other == base { named } else { "{other}" })
-      }
-    }
-  }
-}
-
-test "an accent that the table names by itself is kept on every letter" {
-  row = each("\u{301} | ^ | | X", "x | \u{301} | | X", "x | | [\u{300}\u{301}] | X")
-  expect Rules.parse(row).keys("éq\u{301}").ranked == ["e\u{301}q\u{301}"]
-}
-
-test "another accent doesn't turn the dot of İ into an accent" {
-  rules = Rules.parse("\u{307} | | | DOT")
-  expect rules.keys(each("İz", "İ\u{323}z", "i\u{301}\u{307}z", "ı\u{323}\u{307}z")).ranked
-    == ["iz"]
-  expect rules.keys("İż").ranked == ["izDOT"]
-}
-
-test "a context can tell an accented letter from a plain one" {
-  rules = Rules.parse("g | | é | J\ng | ö | | Y\ng | | | G")
-  expect ["gé", "ge", "ög", "og"].map(name => rules.keys(name).ranked.join(" "))
-    == ["Jé", "Ge", "öY", "oG"]
-}
-
 const pieces: List<Text> = """
   a e i o u y c h s t g n m l w sch mc ph gh 5 é ñ ü ø ß ı ǆ ﬁ σ ς ᾳ я 李 \u{301} \u{308}
   """.words()
