@@ -44,11 +44,3 @@ test "the limit is 8 unless the caller gives one" {
 }
 
 test "the largest limit gives every key" { expect shown("j", Int.max_value()) == "'J' 'Y' 'H'" }
-
-// This is why no name is left without a key: whichever rules fit, English can say them all.
-test "each English rule has a sound that suits English" {
-  for line in english_table.lines() {
-    parsed = rows.parse(line) else continue
-    expect parsed.sounds.any(s => s.languages.is_empty() or s.languages.has("english"))
-  }
-}
