@@ -1,19 +1,30 @@
 import soundkeys { Index, english }
 import ./stored_keys
 
-fn keys_of(name: Str) -> Text { english.keys(name).ranked.join(" ") }
+// With three dots after them if some were cut off.
+fn keys_of(name: Str) -> Text {
+  keys = english.keys(name)
+  keys.ranked.join(" ") + if keys.is_cut_off { " ..." } else { "" }
+}
 
 // Users store these keys, so a change here means that they have to rebuild their indexes.
 test keys_of {
-  "Smith"    => "SMA0 SMAT"
-  "Schmidt"  => "XMAT SMAT"
-  "Knight"   => "NAT KNAT"
-  "O'Brien"  => "ABRAN"
-  "McCarthy" => "MAKAR0A MAKARTA"
-  "Wagner"   => "WAGNAR VAGNAR"
-  "Jaworski" => "JARSKA ARSKA JAWARSKA HARSKA AVARSKA"
-  "Muñoz"    => "MANAS MANATS"
-  "Иванов"   => "иванов"
+  "Smith"        => "SMA0 SMAT"
+  "Schmidt"      => "XMAT SMAT"
+  "Knight"       => "NAT KNAT"
+  "O'Brien"      => "ABRAN"
+  "McCarthy"     => "MAKAR0A MAKARTA"
+  "Wagner"       => "WAGNAR VAGNAR"
+  "Jaworski"     => "JARSKA ARSKA JAWARSKA HARSKA AVARSKA"
+  "Muñoz"        => "MANAS MANATS"
+  "Иванов"       => "иванов"
+
+  // README.md names these, where it speaks of changed keys and of doubled consonants.
+  "Philipp Hall" => "FALAFAL"
+  "Sean N."      => "XAN"
+  "Seanna"       => "SANA"
+  "Walssh"       => "WALSX VALSX"
+  "Walsh"        => "WALX VALX"
 }
 
 fn sound_alike(a: Str, b: Str) -> Bool {

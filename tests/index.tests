@@ -49,6 +49,11 @@ test "a filed word is only used once" {
   expect shown(index.search("Mary Moore")) == "2 (0, 0, 0), 1 (1, 0, 1)"
 }
 
+test "an initial doesn't find the name that it stands for, but may find other initials" {
+  index = index_of(["John Smith", "A. Smith", "J. Smith"])
+  expect shown(index.search("J. Smith")) == "3 (0, 0, 0), 2 (0, 2, 0), 1 (1, 0, 1)"
+}
+
 test "the heard name may be cut once and swapped, which makes no new piece" {
   var index = index_of(["Tom Clark Smith"])
   expect shown(index.search(each("Smith Tom Clark", "Tom/Clark.Smith"))) == "1 (0, 0, 0)"

@@ -29,6 +29,10 @@ test "a list's tag can't have any white space, wherever it stands" {
   }
 }
 
+test "in a text, a no-break space among the tags makes the sound a bad one" {
+  expect Rules.parse("a | | | A (german\u{a0}polish)") fails invalid(:bad_sound)
+}
+
 test "capitals don't matter in a language tag, in any alphabet" {
   rules = Rules.parse("a | | | A (ČESKY)\nb | | | B (česky)")
   expect rules.keys("ab").ranked == ["AB"]

@@ -1,5 +1,5 @@
 // What a set's members are, and which sets are refused.
-import soundkeys { Rules }
+import soundkeys { Keys, Rules }
 import unicode
 import ../src/context { Context, Pattern, Side, Slot }
 import ../src/letters
@@ -41,6 +41,18 @@ test "a vowel sign isn't a member if Unicode has one character for it and the le
   rules = Rules.parse("n | | [\u{b92}\u{bd7}] | X")
   expect ["n\u{b94}", "n\u{b92}"].map(name => rules.keys(name).ranked)
     == [["X\u{b94}"], ["n\u{b92}"]]
+}
+
+test "a Thai vowel is a member of its own, and a tone mark or a virama is an accent" {
+  rules = Rules.parse("n | | [\u{e01}\u{e38}] | X")
+  expect ["n\u{e01}", "n\u{e38}", "\u{e01}\u{e38}\u{e48}"].map(name => rules.keys(name))
+    == ["X\u{e01}", "X\u{e38}", "\u{e01}\u{e38}"].map(key => Keys {
+      ranked: [key],
+      is_cut_off: false,
+    })
+
+  members = each("\u{e01}\u{e48}", "\u{915}\u{94d}o")
+  expect Rules.parse("n | | [{members}] | X") fails invalid(:bad_after)
 }
 
 // The vowel signs of Thai, Lao, Tibetan, Buginese and Tai Viet that have a combining class.

@@ -1,5 +1,5 @@
 // Which sounds a table may have, as a list and as text.
-import soundkeys { Rule, Rules, Sound }
+import soundkeys { Keys, Rule, Rules, Sound }
 import unicode
 import ../src/rows
 import ./helpers { Outcome, invalid, outcome }
@@ -25,6 +25,22 @@ test "only a lone hyphen is silence" {
   expect Rules.parse("a | | | {symbols}").keys("ab").ranked == ["{symbols}b"]
   expect Rules.parse("a | | | --").keys("ab").ranked == ["-b"]
   expect Rules.parse("a | | | -").keys("ab").ranked == ["b"]
+}
+
+test "in a list too, a hyphen or a dash among other characters is a sound" {
+  expect listing("--").keys("Carl") == Keys { ranked: ["Sarl", "-arl"], is_cut_off: false }
+  expect listing("\u{2013}K").keys("Carl")
+    == Keys { ranked: ["Sarl", "\u{2013}Karl"], is_cut_off: false }
+}
+
+test "a lone hyphen with a language is silence too" {
+  expect listing("-", ["french"]).keys("Carl")
+    == Keys { ranked: ["Sarl", "arl"], is_cut_off: false }
+}
+
+test "a parenthesis can be a sound in a list, but not in a text" {
+  expect listing("K(").keys("Carl") == Keys { ranked: ["Sarl", "K(arl"], is_cut_off: false }
+  expect Rules.parse("a | | | K(") fails invalid(:bad_sound)
 }
 
 test "a text can't have another dash for silence, or an invisible character in a sound" {

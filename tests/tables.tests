@@ -1,6 +1,6 @@
 // Loading a table from a list or a text, and how a bad one is reported.
 import soundkeys { InvalidRule, Rule, Rules, Sound }
-import ./helpers { outcome }
+import ./helpers { invalid, outcome }
 
 test "a table can be read from text" {
   rules =
@@ -47,6 +47,12 @@ test "a bad line is reported by its number, counting comments and blank lines" {
   message = "{InvalidRule { row: 3, problem: :bad_columns }}"
   expect message
     == "row 3 of the rules: there have to be four columns: letters | before | after | sounds"
+}
+
+test "a row with two problems is refused for its format first, and then from left to right" {
+  expect Rules.parse("o' | | | S K") fails invalid(:bad_sound)
+  expect Rules.parse("o' | | | K\u{200b}") fails invalid(:bad_letters)
+  expect Rules.parse("a | $ | | \u{2013}") fails invalid(:bad_before)
 }
 
 fn message_for(text: Str) -> Text? {

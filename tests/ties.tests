@@ -16,6 +16,12 @@ test "a name that only a title's letters make exact comes after those that are e
   expect shown(index.search("Mr Sparks")) == "1 (0, 0, 0), 2 (0, 0, 0)"
 }
 
+test "the limit cuts off a name that needs its title's letters first, though its id is lowest" {
+  index = index_of(["Dr Lee", "Drlee", "D. R. Lee"])
+  expect shown(index.search("Drlee")) == "2 (0, 0, 0), 3 (0, 0, 0), 1 (0, 0, 0)"
+  expect shown(index.search("Drlee", 2)) == "2 (0, 0, 0), 3 (0, 0, 0) ..."
+}
+
 test "the lower id goes first among names that only their titles' letters make exact" {
   (a, b) = ("Mr Dr", "MR. DR.")
   expect shown(index_of([a, b]).search(each(a, b))) == "1 (0, 0, 0), 2 (0, 0, 0)"

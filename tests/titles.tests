@@ -71,6 +71,12 @@ test "an and is a word unless it has a title on each side" {
   expect shown(index.search("Ann Lee")) == "2 (0, 0, 1), 1 (0, 0, 2)"
 }
 
+test "the neighbors of an and are the nearest words, and another and is one" {
+  index =
+    index_of(["Mr and and Mrs Lee", "Mr. AND ? Mrs Lee", "Prof and Dr and Mrs Lee", "Lee, Mr and"])
+  expect shown(index.search("Lee")) == "2 (0, 0, 0), 3 (0, 0, 0), 4 (0, 0, 1), 1 (0, 0, 2)"
+}
+
 test "a name is matched by its own letters, even if some or all of them are a title" {
   (a, b) = each(("Dr Lee", "Drlee"), ("Miss Y Clark", "Missy Clark"), ("Mrs", "M. R. S."))
   expect shown(index_of([a, b]).search(a)) == "1 (0, 0, 0), 2 (0, 0, 0)"
@@ -99,4 +105,19 @@ test "a title's letters only count when two whole names have just the same ones"
     ("Mrs", "M. R. S. Lee"),
   )
   expect shown(index_of([a]).search(b)) == "" and shown(index_of([b]).search(a)) == ""
+}
+
+test "the letters of an and between titles count along with theirs" {
+  index = index_of(["Mrs Parks", "Mr and Mrs Parks", "Mrandmrs Parks", "Mr and Mrs"])
+  expect shown(index.search("Mrandmrs Parks")) == "3 (0, 0, 0), 2 (0, 0, 0), 1 (1, 0, 0)"
+  expect shown(index.search("MR AND MRS")) == "4 (0, 0, 0)"
+  expect shown(index.search(each("Mr & Mrs", "and"))) == ""
+}
+
+test "a name isn't found by its title's letters once it's replaced or removed" {
+  var index = index_of(["Dr Lee", "Drlee", "D. R. Lee"])
+  index.file(1, "Dr Leigh")
+  expect shown(index.search("Drlee")) == "2 (0, 0, 0), 3 (0, 0, 0)"
+  expect index.remove(2) and index.remove(3)
+  expect shown(index.search("Drlee")) == ""
 }
