@@ -15,22 +15,6 @@ test folded {
   " -?! "              => ""
 }
 
-fn simplified(text: Str, known: Str) -> Text {
-  var alphabet = Alphabet.new()
-  alphabet.add(known.char_list())
-  Text.from_chars(simplify(fold(text), alphabet))
-}
-
-test simplified {
-  "Muñoz Peña", ""  => "munozpena"
-  "Muñoz Péña", "ñ" => "muñozpeña"
-  "Nguyễn", ""      => "nguyen"
-  "Łætø Þórð", ""   => "laetothord"
-  "Œ Ə Đ Ħ Ŋ Ŧ", "" => "oeedhngt"
-  "Ǿrsted", "ø"     => "ørsted"
-  "Иванов 李", ""   => "иванов李"
-}
-
 test "no character in Unicode counts its case, or counts at all if it's punctuation" {
   set_time_limit(120s)
   for code in 0..=0x10ffff {

@@ -1,6 +1,7 @@
 // Holds a table of rules, and splits a name into the letter groups that they match.
+import ./alphabet { Alphabet }
 import ./context { Context }
-import ./letters { Alphabet }
+import ./letters
 import ./rule { Problem, Rule, Sound, is_sound, is_tag, is_visible }
 
 // A rule that has been checked, with its letters folded and its contexts parsed.
@@ -109,7 +110,7 @@ pub fn Rulebook.speaks(self, language: Str) -> Bool {
 
 // Returns the letters of a name, as these rules see them.
 pub fn Rulebook.letters_of(self, name: Str) -> List<Char> {
-  letters.simplify(letters.fold(name), @alphabet)
+  alphabet.simplify(letters.fold(name), @alphabet)
 }
 
 // Splits a name from left to right. A letter that no rule fits stands for itself, so that names in

@@ -1,0 +1,17 @@
+import ./letters { fold }
+
+fn simplified(text: Str, known: Str) -> Text {
+  var alphabet = Alphabet.new()
+  alphabet.add(known.char_list())
+  Text.from_chars(simplify(fold(text), alphabet))
+}
+
+test simplified {
+  "Muñoz Peña", ""  => "munozpena"
+  "Muñoz Péña", "ñ" => "muñozpeña"
+  "Nguyễn", ""      => "nguyen"
+  "Łætø Þórð", ""   => "laetothord"
+  "Œ Ə Đ Ħ Ŋ Ŧ", "" => "oeedhngt"
+  "Ǿrsted", "ø"     => "ørsted"
+  "Иванов 李", ""   => "иванов李"
+}
