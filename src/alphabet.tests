@@ -3,7 +3,7 @@ import ./letters { fold }
 fn simplified(text: Str, known: Str) -> Text {
   var alphabet = Alphabet.new()
   alphabet.add(known.char_list())
-  Text.from_chars(simplify(fold(text), alphabet))
+  Text.from_chars(alphabet.simplify(fold(text)))
 }
 
 test simplified {

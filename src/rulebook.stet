@@ -14,7 +14,7 @@ pub type Rulebook {
   by_initial: Map<Char, List<Size>>,
   // The same for each whole letter group, so that a new rule is only compared with its rivals.
   by_group: Map<List<Char>, List<Size>>,
-  // Every letter that a rule names. These keep their accents.
+  // Every letter that a rule names. These keep their marks.
   alphabet: Alphabet,
 }
   // However a rule was given, none of its sounds can put a stray character in a key.
@@ -109,9 +109,7 @@ pub fn Rulebook.speaks(self, language: Str) -> Bool {
 }
 
 // Returns the letters of a name, as these rules see them.
-pub fn Rulebook.letters_of(self, name: Str) -> List<Char> {
-  alphabet.simplify(letters.fold(name), @alphabet)
-}
+pub fn Rulebook.letters_of(self, name: Str) -> List<Char> { @alphabet.simplify(letters.fold(name)) }
 
 // Splits a name from left to right. A letter that no rule fits stands for itself, so that names in
 // an alphabet that the table doesn't cover still get keys, and don't all get the same one.
