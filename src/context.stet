@@ -4,6 +4,7 @@
 // is made of letters, sets such as [aeiou] or [^aeiou], and ^ or $ for the name's start or end.
 import unicode
 import ./letters
+import ./sets
 
 pub type Side = before | after
 
@@ -49,7 +50,7 @@ fn parse_slots(text: Str) -> List<Slot>? {
 }
 
 fn parse_set(text: Str) -> Slot? {
-  members = try letters.fold_members(text.trim_prefix("^"))
+  members = try sets.fold_members(text.trim_prefix("^"))
   if members.is_empty() { return none }
   if text.starts_with("^") { :none_of(members) } else { :one_of(members) }
 }

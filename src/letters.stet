@@ -1,6 +1,6 @@
 // Reduces a name to the letters that rules are matched against.
 import unicode
-import ./characters { composed, is_mark, keeps_its_place }
+import ./characters { composed, is_mark }
 
 const dotless_i: Char = '\u{131}'
 const dot_above: Char = '\u{307}'
@@ -23,53 +23,6 @@ pub fn fold_strictly(text: Str) -> List<Char>? {
     fold(unicode.nfc(text))
   } else {
     none
-  }
-}
-
-// Folds the members of a set, each by itself. It returns none if one would be read as several
-// letters, as ß and ẹ́ are, since each of those would then count as a member.
-pub fn fold_members(text: Str) -> List<Char>? {
-  // Composing first means that it doesn't matter how the set was typed.
-  var written = List<Text>()
-  for c in composed(text.char_list()) {
-    if edit written.last() is some(letter) and continues(letter, c) {
-      letter.push_char(c)
-    } else {
-      written.push("{c}")
-    }
-  }
-
-  var members = List<Char>()
-  for letter in written {
-    [member] = try fold_strictly(letter) else return none
-    members.push(member)
-  }
-
-  members
-}
-
-// Whether a character is more of the letter before it. A vowel sign isn't, so a set can list those.
-fn continues(letter: Str, c: Char) -> Bool {
-  if is_accent(c) { return not letter.chars.all(is_accent) }
-  tibetan_pairs.has("{letter}{c}")
-}
-
-// Unicode has one character for each of these, but composing leaves them as two.
-const tibetan_pairs: List<Text> = List
-  .filled_by(0x100, at => Char.of(u32(0xf00 + at)) else never)
-  .map(c => unicode.nfd("{c}"))
-  .filter(parts => parts.char_count() == 2)
-
-// Whether a set takes a character for an accent, which belongs to the letter before it.
-fn is_accent(c: Char) -> Bool {
-  match c {
-    // Unicode sorts these vowel signs of Thai, Lao, Tibetan, Buginese and Tai Viet like accents.
-    '\u{e38}' | '\u{e39}' | '\u{eb8}' | '\u{eb9}' | '\u{f71}'..='\u{f7d}' | '\u{f80}' => false
-    '\u{1a17}' | '\u{1a18}' | '\u{aab2}'..='\u{aab4}' | '\u{aab8}' | '\u{aabe}' => false
-
-    // The iota subscript, and katakana's half-width marks.
-    '\u{345}' | '\u{ff9e}' | '\u{ff9f}' => true
-    else => unicode.category(c) is :enclosing_mark or (is_mark(c) and not keeps_its_place(c))
   }
 }
 
