@@ -12,7 +12,7 @@ must not panic
 part src/index, src/proofs/index
 
 import ./src/catalog { Catalog }
-import ./src/letters
+import ./src/folding
 import ./src/pairing { exact }
 import ./src/pieces { FullName }
 import ./src/pronunciation
@@ -131,22 +131,22 @@ pub fn Rules.keys(self, name: Str, limit: Limit = default_limit) -> Keys {
   ranking.best_keys(@book.split(spelling), limit)
 }
 
-// Names have the same keys if their letters, accents and digits differ only in case.
+// Names have the same keys if their letters, marks and digits differ only in case.
 pub proof fn capitals_are_ignored(rules: Rules, a: Str, b: Str, limit: Limit) {
-  require letters.essence(a) == letters.essence(b)
+  require folding.essence(a) == folding.essence(b)
   claim if rules.keys(a, limit) returns of_a and rules.keys(b, limit) returns of_b { of_a == of_b }
 
   // Both names are folded to the same letters.
-  letters.only_essence_counts(a, b)
+  folding.only_essence_counts(a, b)
 }
 
 // Names have the same keys if they differ only in punctuation, symbols, spaces and tatweels.
 pub proof fn punctuation_is_ignored(rules: Rules, a: Str, b: Str, limit: Limit) {
-  require letters.unpunctuated(a.char_list()) == letters.unpunctuated(b.char_list())
+  require folding.unpunctuated(a.char_list()) == folding.unpunctuated(b.char_list())
   claim if rules.keys(a, limit) returns of_a and rules.keys(b, limit) returns of_b { of_a == of_b }
 
   // Both names are stripped to the same letters.
-  letters.punctuation_is_not_spelling(a.char_list())
+  folding.punctuation_is_not_spelling(a.char_list())
 
   // And only those count.
   capitals_are_ignored(rules, a, b, limit)

@@ -1,4 +1,4 @@
-import ./letters { fold }
+import ./folding { fold }
 
 fn simplified(text: Str, known: Str) -> Text {
   var alphabet = Alphabet.new()

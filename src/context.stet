@@ -3,7 +3,7 @@
 // It's written as patterns with white space between them, and fits if any of them does. A pattern
 // is made of letters, sets such as [aeiou] or [^aeiou], and ^ or $ for the name's start or end.
 import unicode
-import ./letters
+import ./folding
 import ./sets
 
 pub type Side = before | after
@@ -43,7 +43,7 @@ fn parse_slots(text: Str) -> List<Slot>? {
       slots.push(try parse_set(members))
     }
 
-    for letter in try letters.fold_strictly(plain) { slots.push(:one_of([letter])) }
+    for letter in try folding.fold_strictly(plain) { slots.push(:one_of([letter])) }
   }
 
   slots

@@ -1,7 +1,7 @@
 // Holds a table of rules, and splits a name into the letter groups that they match.
 import ./alphabet { Alphabet }
 import ./context { Context }
-import ./letters
+import ./folding
 import ./rule { Problem, Rule, Sound, is_sound, is_tag, is_visible }
 
 // A rule that has been checked, with its letters folded and its contexts parsed.
@@ -63,7 +63,7 @@ fn compile(rule: Rule) -> Entry fails Problem {
   claim succeeds == is_well_formed(rule)
   claim if succeeds { result.is_from(rule) }
 
-  group = letters.fold_strictly(rule.letters) else fail :bad_letters
+  group = folding.fold_strictly(rule.letters) else fail :bad_letters
   if group.is_empty() { fail :bad_letters }
   before = context.parse(rule.before, :before) else fail :bad_before
   after = context.parse(rule.after, :after) else fail :bad_after
@@ -73,7 +73,7 @@ fn compile(rule: Rule) -> Entry fails Problem {
 
   sounds = rule.sounds.map(sound => Sound {
     symbols: if sound.symbols == "-" { "" } else { sound.symbols },
-    languages: sound.languages.map(tag => letters.fold_tag(tag)),
+    languages: sound.languages.map(tag => folding.fold_tag(tag)),
   })
 
   Entry { group, before, after, sounds }
@@ -109,7 +109,7 @@ pub fn Rulebook.speaks(self, language: Str) -> Bool {
 }
 
 // Returns the letters of a name, as these rules see them.
-pub fn Rulebook.letters_of(self, name: Str) -> List<Char> { @alphabet.simplify(letters.fold(name)) }
+pub fn Rulebook.letters_of(self, name: Str) -> List<Char> { @alphabet.simplify(folding.fold(name)) }
 
 // Splits a name from left to right. A letter that no rule fits stands for itself, so that names in
 // an alphabet that the table doesn't cover still get keys, and don't all get the same one.
@@ -197,7 +197,7 @@ pub spec fn Rulebook.holds(self, rules: [Rule]) -> Bool {
 }
 
 spec fn Entry.is_from(self, rule: Rule) -> Bool {
-  letters.fold_strictly(rule.letters) == @group
+  folding.fold_strictly(rule.letters) == @group
     and context.parse(rule.before, :before) == @before
     and context.parse(rule.after, :after) == @after
     and @sounds.size == rule.sounds.size
@@ -208,12 +208,12 @@ spec fn Entry.is_from(self, rule: Rule) -> Bool {
         @sounds[i].symbols == sound.symbols
       })
         and @sounds[i].languages.size == sound.languages.size
-        and every j, tag in sound.languages { @sounds[i].languages[j] == letters.fold_tag(tag) }
+        and every j, tag in sound.languages { @sounds[i].languages[j] == folding.fold_tag(tag) }
     }
 }
 
 pub spec fn is_well_formed(rule: Rule) -> Bool {
-  (letters.fold_strictly(rule.letters) is some(group) and group.size > 0)
+  (folding.fold_strictly(rule.letters) is some(group) and group.size > 0)
     and context.parse(rule.before, :before) is not none
     and context.parse(rule.after, :after) is not none
     and rule.sounds.size > 0

@@ -4,7 +4,7 @@
 // letter before it. README.md gives the rule.
 import unicode
 import ./characters { composed, iota_subscript, is_mark, keeps_its_place }
-import ./letters
+import ./folding
 
 // Folds the members of a set, each by itself. It returns none if one would be read as several
 // letters, as ß and ẹ́ are, since each of those would then count as a member.
@@ -21,7 +21,7 @@ pub fn fold_members(text: Str) -> List<Char>? {
 
   var members = List<Char>()
   for letter in written {
-    [member] = try letters.fold_strictly(letter) else return none
+    [member] = try folding.fold_strictly(letter) else return none
     members.push(member)
   }
 

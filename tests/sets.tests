@@ -2,7 +2,7 @@
 import soundkeys { Keys, Rules }
 import unicode
 import ../src/context { Context, Pattern, Side, Slot }
-import ../src/letters
+import ../src/folding
 import ./helpers { Outcome, invalid, outcome }
 
 test "a malformed set is refused" {
@@ -87,7 +87,7 @@ test "a vowel sign is the only mark in Unicode that a set parts from the letter 
 
 // A set of these letters is refused if one of them is read as several, and otherwise has just them.
 fn expect_set_of(members: [Text]) {
-  alone = members.map(member => letters.fold(member))
+  alone = members.map(member => folding.fold(member))
   parsed = context.parse("[{members.join("")}]", :after)
   expected: Context? = if alone.all(folded => folded.size == 1) {
     slot = Slot.one_of(alone.map(folded => folded[0]))

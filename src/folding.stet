@@ -1,4 +1,8 @@
-// Reduces a name to the letters that rules are matched against.
+// Folds a text to its letters, marks and digits, in a form that's the same however it was typed.
+// This doesn't depend on the table. alphabet.stet then drops the marks that the table doesn't name.
+
+part proofs/folding
+
 import unicode
 import ./characters { composed, is_mark }
 
@@ -8,7 +12,7 @@ const dot_above: Char = '\u{307}'
 // Unicode files the Arabic tatweel under letters, but it only stretches a word.
 const tatweel: Char = '\u{640}'
 
-// Returns the letters and digits of a text in lower case, with each accent joined to its letter.
+// Returns the letters and digits of a text in lower case, with each mark joined to its letter.
 pub fn fold(text: Str) -> List<Char> {
   stripped = if text.is_ascii() { strip_ascii(text) } else { strip_unicode(text) }
   if stripped.is_ascii() { stripped.char_list() } else { normalize(stripped) }
@@ -69,7 +73,7 @@ fn normalize(stripped: Str) -> List<Char> {
   composed(letters)
 }
 
-// Whether a character is a letter, an accent or a digit, and not punctuation, a space or a symbol.
+// Whether a character is a letter, a mark or a digit, and not punctuation, a space or a symbol.
 fn is_spelling(c: Char) -> Bool {
   claim if is_punctuation(c) { not result }
 
@@ -87,7 +91,7 @@ fn is_apostrophe(c: Char) -> Bool {
   c is '\u{2b9}'..='\u{2df}' | '\u{2ee}' | '\u{7f4}' | '\u{7f5}' | '\u{a78b}' | '\u{a78c}'
 }
 
-// A text's letters, accents and digits, after Unicode's case folding.
+// A text's letters, marks and digits, after Unicode's case folding.
 pub spec fn essence(text: Str) -> [u8] {
   unicode.fold_full_spec(text.chars.remaining().filter(is_spelling).map(c => Int(c)))
 }
@@ -105,46 +109,4 @@ spec fn is_punctuation(c: Char) -> Bool {
     :space_separator | :line_separator | :paragraph_separator | :control => true
     else => false
   }
-}
-
-pub proof fn punctuation_is_not_spelling(chars: [Char]) {
-  claim unpunctuated(chars).filter(is_spelling) == chars.filter(is_spelling)
-}
-
-pub proof fn only_essence_counts(a: Str, b: Str) {
-  require essence(a) == essence(b)
-  claim fold(a) == fold(b)
-}
-
-// The build tries each ASCII character, which is easier than a proof about Unicode's tables.
-const ascii_agrees: Bool = does_ascii_agree()
-
-fn does_ascii_agree() -> Bool {
-  every b in 0..128 {
-    is_spelling(Char(u8(b))) == (u8(b).is_letter() or u8(b).is_digit())
-  }
-}
-
-proof fn essence_of_ascii(text: Str) {
-  require text.is_ascii()
-  claim essence(text)
-    == text.bytes.filter(b => b.is_letter() or b.is_digit()).map(b => b.lower_ascii())
-
-  prove ascii_agrees
-
-  folds_ascii(text.chars.remaining(), text.bytes)
-}
-
-proof fn folds_ascii(chars: [Char], bytes: [u8]) {
-  require chars.size == bytes.size,
-    every i, c in chars {
-      Int(c) == bytes[i]
-        and bytes[i] < 128
-        and is_spelling(c) == (bytes[i].is_letter() or bytes[i].is_digit())
-    }
-
-  claim unicode.fold_full_spec(chars.filter(is_spelling).map(c => Int(c)))
-    == bytes.filter(b => b.is_letter() or b.is_digit()).map(b => b.lower_ascii())
-
-  if chars.size > 0 { folds_ascii(chars[1..], bytes[1..]) }
 }
