@@ -2,7 +2,10 @@
 //
 //     c | | [eiy] | S, C (italian), - (french spanish)
 //
-// A sound's languages follow it in parentheses, a hyphen is silence, and # starts a comment.
+// A sound's languages follow it in parentheses, and # starts a comment.
+//
+// This file has only the text format, and passes each part of a rule on as it was written.
+// rule.stet says what holds for the sounds of every table, such as that a hyphen is silence.
 import unicode
 import ./rule { Problem, Rule, Sound }
 
@@ -29,19 +32,19 @@ pub fn parse(line: Str) -> Rule? fails Problem {
 fn parse_sound(text: Str) -> Sound? {
   (head, tail) = unicode.trim(text).cut('(')
   symbols = unicode.trim(head)
-
-  // A space here is a forgotten comma, and would otherwise end up in keys.
-  if not is_word(symbols) { return none }
+  if not is_one_item(symbols) { return none }
 
   var languages = List<Text>()
   if tail is some(tags) {
     languages = (try tags.strip_suffix(")")).words().map(tag => "{tag}")
-    if languages.is_empty() or not languages.all(tag => is_word(tag)) { return none }
+    if languages.is_empty() or not languages.all(tag => is_one_item(tag)) { return none }
   }
 
-  Sound { symbols: if symbols == "-" { "" } else { symbols }, languages }
+  Sound { symbols, languages }
 }
 
-fn is_word(text: Str) -> Bool {
+// The format sets a sound and its tags apart by white space and parentheses, so "S K" is two sounds
+// with a comma forgotten. Such a row can't be read, and is refused before its rule is checked.
+fn is_one_item(text: Str) -> Bool {
   not text.is_empty() and not text.char_list().any(c => c.is_space() or c is '(' | ')')
 }

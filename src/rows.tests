@@ -2,7 +2,7 @@ test "a row has letters, two contexts and sounds" {
   sounds: List<Sound> = [
     Sound { symbols: "KS" },
     Sound { symbols: "tʃ", languages: ["italian"] },
-    Sound { symbols: "", languages: ["french", "spanish"] },
+    Sound { symbols: "-", languages: ["french", "spanish"] },
   ]
 
   expect parse("cc | ^ a |[eiy]| KS,tʃ(italian) , - ( french  spanish )  # Ricci | x")

@@ -1,6 +1,8 @@
-// A rule as its author writes it, and what can be wrong with one.
+// A rule as its author writes it, and what can be wrong with one. What's here about sounds holds
+// for every table, whether it's given as a list or as text.
 
 import unicode
+import ./folding
 
 // One way that a letter group might be said.
 pub data Sound {
@@ -14,14 +16,24 @@ internal fn Sound.suits(self, language: Str) -> Bool {
   @languages.is_empty() or @languages.any(tag => tag == language)
 }
 
+// The sound as a rulebook keeps it, with no symbols for silence and no capitals in its tags.
+internal fn Sound.normalized(self) -> Sound {
+  Sound {
+    symbols: if @symbols == "-" { "" } else { @symbols },
+    languages: @languages.map(tag => folding.fold_tag(tag)),
+  }
+}
+
 // Whether a character is neither white space nor invisible.
 pub fn is_visible(c: Char) -> Bool {
   not (c.is_space() or unicode.is_default_ignorable(c) or unicode.category(c) is :control | :format)
 }
 
-// A lone dash or minus sign was meant for silence, but only the hyphen is that.
+// Whether a table may have a sound with these symbols.
 pub fn is_sound(symbols: Str) -> Bool {
   chars = symbols.char_list()
+
+  // A lone dash or minus sign was meant for silence, but only the hyphen is that.
   if chars is [c] and c != '-' and is_dash(c) { return false }
   chars.all(is_visible)
 }

@@ -71,12 +71,7 @@ fn compile(rule: Rule) -> Entry fails Problem {
   if not rule.sounds.all(sound => is_sound(sound.symbols)) { fail :bad_sound }
   if not rule.sounds.all(sound => sound.languages.all(tag => is_tag(tag))) { fail :bad_language }
 
-  sounds = rule.sounds.map(sound => Sound {
-    symbols: if sound.symbols == "-" { "" } else { sound.symbols },
-    languages: sound.languages.map(tag => folding.fold_tag(tag)),
-  })
-
-  Entry { group, before, after, sounds }
+  Entry { group, before, after, sounds: rule.sounds.map(sound => sound.normalized()) }
 }
 
 fn Entry.hides(self, later: Entry) -> Bool {
