@@ -38,7 +38,8 @@ test "a table gives the same keys, or is refused alike, composed or decomposed" 
   // This isn't among the scripts, since decomposing a name can take an accent off its iota.
   greek: (Text, Text) = ("αᾳᾴ", "\u{345}\u{301}\u{323}")
   for (letters, marks) in scripts + [greek] {
-    spellings = List.filled_by(15, i => word(edit rng, letters + marks, 1 + i % 3))
+    chars = letters + marks
+    spellings = List.filled_by(max(10, chars.char_count()), i => word(edit rng, chars, 1 + i % 3))
     names = spellings.map(spelling => "{spelling}n{spelling}")
     for spelling in spellings {
       expect_alike("{spelling} | | | X", names)
