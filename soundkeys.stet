@@ -14,7 +14,7 @@ part src/index, src/index_claims, src/proofs/index
 import ./src/catalog { Catalog }
 import ./src/folding
 import ./src/pairing { exact }
-import ./src/pieces { FullName }
+import ./src/pieces { ParsedName }
 import ./src/pronunciation
 import ./src/query { Query }
 import ./src/ranking

@@ -6,27 +6,21 @@ part of soundkeys
 pub type Index {
   rules: Rules,
   key_limit: Limit,
-  filed: Map<Int, Filed>,
+  filed: Map<Int, ParsedName>,
   catalog: Catalog,
   // The ids under all of each name's letters, titles included.
   by_letters: Map<Text, Set<Int>>,
 }
   // Both lookups have what's filed now, and nothing that was removed or replaced.
-  claim every id, entry in @filed { @catalog.holds(id, entry.name.untitled.pieces) }
+  claim every id, filed in @filed { @catalog.holds(id, filed.words.pieces) }
   claim every id: Int { @filed.has(id) or @catalog.holds(id, []) }
-  claim every id, entry in @filed {
-    @by_letters.get(entry.name.letters) is some(ids) and ids.has(id)
-  }
+  claim every id, filed in @filed { @by_letters.get(filed.letters) is some(ids) and ids.has(id) }
   claim every spelling, ids in @by_letters {
-    every id in ids {
-      @filed.get(id) is some(entry) and entry.name.letters == spelling
-    }
+    every id in ids { @filed.get(id) is some(filed) and filed.letters == spelling }
   }
   claim every pub method {
     if (old self).is_current() { @is_current() }
   }
-
-data Filed { text: Text, name: FullName }
 
 pub data Match {
   id: Int,
@@ -59,10 +53,10 @@ pub fn Index.file(edit self, id: Int, name: Str) {
   claim @name_under(id) == name and @differs_only_in(id, old self)
 
   @remove(id)
-  entry = Filed { text: name, name: pieces.read_name(name, @rules.book, @key_limit) }
-  @catalog.add(id, entry.name.untitled.pieces)
-  @by_letters.get_or_insert(entry.name.letters, Set()).add(id)
-  @filed[id] = entry
+  filed = pieces.read_name(name, @rules.book, @key_limit)
+  @catalog.add(id, filed.words.pieces)
+  @by_letters.get_or_insert(filed.letters, Set()).add(id)
+  @filed[id] = filed
 }
 
 // Returns whether the id was there.
@@ -71,11 +65,11 @@ pub fn Index.remove(edit self, id: Int) -> ignorable Bool {
   claim result == ((old self).name_under(id) is not none)
   claim @name_under(id) is none and @differs_only_in(id, old self)
 
-  entry = @filed.swap_remove(id) else return false
-  @catalog.remove(id, entry.name.untitled.pieces)
-  edit ids = @by_letters[entry.name.letters]
+  filed = @filed.swap_remove(id) else return false
+  @catalog.remove(id, filed.words.pieces)
+  edit ids = @by_letters[filed.letters]
   ids.swap_remove(id)
-  if ids.is_empty() { @by_letters.swap_remove(entry.name.letters) }
+  if ids.is_empty() { @by_letters.swap_remove(filed.letters) }
   true
 }
 
@@ -89,11 +83,11 @@ pub fn Index.search(self, heard: Str, limit: Limit = default_search_limit) -> Ma
   // This lets a proof about a search speak of the heard name's pieces.
   claim pieces.read_name(heard, @rules.book, @key_limit) returns _
 
-  full_name = pieces.read_name(heard, @rules.book, @key_limit)
-  wanted = Query.new(full_name.untitled)
+  parsed = pieces.read_name(heard, @rules.book, @key_limit)
+  wanted = Query.new(parsed.words)
 
   var ranked = List<Match>(), needing_titles = Set<Int>()
-  ids = @candidates(full_name)
+  ids = @candidates(parsed)
   for id in ids {
     invariant every found in ranked {
       @is_match(found, name) and ids.has(found.id) and not _rest.has(found.id)
@@ -104,15 +98,15 @@ pub fn Index.search(self, heard: Str, limit: Limit = default_search_limit) -> Ma
         == (ids.has(other) and not _rest.has(other) and @needs_titles(other, name))
     }
 
-    entry = @filed[id]
-    paired = wanted.compare(entry.name.untitled)
+    filed = @filed[id]
+    paired = wanted.compare(filed.words)
 
     // A name's own letters have to find it, so "Drlee" finds "Dr Lee", and "Mrs" finds "Mrs".
-    if paired != exact and full_name.has_letters_of(entry.name) {
-      ranked.push(Match { id, name: entry.text, figures: exact })
+    if paired != exact and parsed.has_letters_of(filed) {
+      ranked.push(Match { id, name: filed.name, figures: exact })
       needing_titles.add(id)
     } else if paired is some(figures) {
-      ranked.push(Match { id, name: entry.text, figures })
+      ranked.push(Match { id, name: filed.name, figures })
     }
   }
 
@@ -129,10 +123,10 @@ pub fn Index.search(self, heard: Str, limit: Limit = default_search_limit) -> Ma
 }
 
 // Returns the ids of the names that match, without looking at any others.
-fn Index.candidates(self, heard: FullName) -> Set<Int> {
+fn Index.candidates(self, heard: ParsedName) -> Set<Int> {
   claim every id: Int { result.has(id) == @is_found(id, heard) }
 
-  var ids = @catalog.find(heard.untitled.pieces)
+  var ids = @catalog.find(heard.words.pieces)
   if not heard.letters.is_empty() and @by_letters.get(heard.letters) is some(same) {
     ids.add_all(same)
   }

@@ -16,10 +16,10 @@ pub proof fn same_letters_match(index: Index, id: Int, filed: Str, heard: Str, l
       or (matches.is_cut_off and every found in matches.ranked { found.figures == exact })
   }
 
-  if pieces.read_name(heard, book, index.key_limit) returns name
+  if pieces.read_name(heard, book, index.key_limit) returns parsed
       and index.search(heard, limit) returns matches {
-    prove index.is_answer(matches, name, limit)
-    prove index.is_found(id, name)
+    prove index.is_answer(matches, parsed, limit)
+    prove index.is_found(id, parsed)
     prove every found in matches.ranked { pairing.none_is_negative(found.figures) }
   }
 }
@@ -42,9 +42,9 @@ pub proof fn titles_are_left_out(index: Index, id: Int, filed: Str, heard: Str, 
     }
   }
 
-  if pieces.read_name(heard, book, index.key_limit) returns name
+  if pieces.read_name(heard, book, index.key_limit) returns parsed
       and index.search(heard, limit) returns matches {
-    prove index.is_answer(matches, name, limit)
+    prove index.is_answer(matches, parsed, limit)
   }
 }
 
@@ -61,22 +61,22 @@ pub proof fn exact_names_come_first(index: Index, id: Int, filed: Str, heard: St
     }
   }
 
-  if pieces.read_name(heard, index.rules.book, index.key_limit) returns name
+  if pieces.read_name(heard, index.rules.book, index.key_limit) returns parsed
       and index.search(heard, limit) returns matches {
-    prove index.is_answer(matches, name, limit)
-    query.best_need_a_pair(exact, name.untitled, index.filed[id].name.untitled)
+    prove index.is_answer(matches, parsed, limit)
+    query.best_need_a_pair(exact, parsed.words, index.filed[id].words)
     spec wanted = Match { id, name: filed, figures: exact }
 
     // No match has lower figures, and one that has the same ones needs its titles.
     prove every found in matches.ranked {
-      index.is_exact_without_titles(heard, found.name) or index.comes_before(wanted, found, name)
+      index.is_exact_without_titles(heard, found.name) or index.comes_before(wanted, found, parsed)
     } by {
       prove pairing.none_is_negative(found.figures)
       prove index.is_exact_without_titles(heard, found.name)
-        == query.are_best(exact, name.untitled, index.filed[found.id].name.untitled)
+        == query.are_best(exact, parsed.words, index.filed[found.id].words)
     }
 
-    better_comes_earlier(index, name, matches.ranked, wanted)
+    better_comes_earlier(index, parsed, matches.ranked, wanted)
   }
 }
 
@@ -89,13 +89,13 @@ pub proof fn same_untitled_letters_are_exact(index: Index, filed: Str, heard: St
 
   claim if pieces.read_name(heard, book, index.key_limit) returns a
       and pieces.read_name(filed, book, index.key_limit) returns b
-      and Query.new(a.untitled).compare(b.untitled) returns _ {
+      and Query.new(a.words).compare(b.words) returns _ {
     index.is_exact_without_titles(heard, filed)
   }
 
   if pieces.read_name(heard, book, index.key_limit) returns a
       and pieces.read_name(filed, book, index.key_limit) returns b {
-    query.wholes_pair_exactly(a.untitled, b.untitled, Text.from_chars(spelling))
+    query.wholes_pair_exactly(a.words, b.words, Text.from_chars(spelling))
   }
 }
 
@@ -107,24 +107,24 @@ pub proof fn history_is_ignored(a: Index, b: Index, heard: Str, limit: Limit) {
     in_a == in_b
   }
 
-  if pieces.read_name(heard, a.rules.book, a.key_limit) returns name
+  if pieces.read_name(heard, a.rules.book, a.key_limit) returns parsed
       and a.search(heard, limit) returns in_a
       and b.search(heard, limit) returns in_b {
-    answers_carry_over(a, b, in_b, name, limit)
-    has_one_answer(a, in_a, in_b, name, limit)
+    answers_carry_over(a, b, in_b, parsed, limit)
+    has_one_answer(a, in_a, in_b, parsed, limit)
   }
 }
 
-// Whether each name's pieces are those of its text. A new index is, and every method keeps it so.
-// As a plain claim on Index, this would stop the guards in reading a name from being proved.
+// Whether each name is parsed by the index's own rules. A new index is, and every method keeps it
+// so. As a plain claim on Index, this would stop the guards in reading a name from being proved.
 spec fn Index.is_current(self) -> Bool {
-  every _, entry in @filed {
-    pieces.read_name(entry.text, @rules.book, @key_limit) returns _
-      and entry.name == pieces.read_name(entry.text, @rules.book, @key_limit)
+  every _, filed in @filed {
+    pieces.read_name(filed.name, @rules.book, @key_limit) returns _
+      and filed == pieces.read_name(filed.name, @rules.book, @key_limit)
   }
 }
 
-spec fn Index.name_under(self, id: Int) -> Text? { @filed.get(id)?.text }
+spec fn Index.name_under(self, id: Int) -> Text? { @filed.get(id)?.name }
 
 spec fn Index.reads_by(self, rules: Rules, key_limit: Limit) -> Bool {
   identical(@rules, rules) and @key_limit == key_limit
@@ -136,7 +136,7 @@ spec fn Index.differs_only_in(self, id: Int, before: Index) -> Bool {
   }
 }
 
-spec fn Index.is_answer(self, matches: Matches, heard: FullName, limit: Int) -> Bool {
+spec fn Index.is_answer(self, matches: Matches, heard: ParsedName, limit: Int) -> Bool {
   @are_the_best(matches.ranked, heard)
     and matches.ranked.size <= limit
     and (matches.ranked.size == limit or not matches.is_cut_off)
@@ -144,7 +144,7 @@ spec fn Index.is_answer(self, matches: Matches, heard: FullName, limit: Int) -> 
 }
 
 // Whether these are matches, in order, with no id twice, and any that's left out comes after them.
-spec fn Index.are_the_best(self, ranked: [Match], heard: FullName) -> Bool {
+spec fn Index.are_the_best(self, ranked: [Match], heard: ParsedName) -> Bool {
   (every found in ranked { @is_match(found, heard) })
     and @are_ranked(ranked, heard)
     and every id: Int {
@@ -158,39 +158,37 @@ spec fn Index.are_the_best(self, ranked: [Match], heard: FullName) -> Bool {
 
 // Whether a match has the name that's filed under its id, and the right figures. Those are 0 for
 // the same letters, and otherwise those of the best pairing.
-spec fn Index.is_match(self, found: Match, heard: FullName) -> Bool {
-  entry = @filed.get(found.id) else return false
-  found.name == entry.text
+spec fn Index.is_match(self, found: Match, heard: ParsedName) -> Bool {
+  filed = @filed.get(found.id) else return false
+  found.name == filed.name
     and @is_found(found.id, heard)
-    and if heard.has_letters_of(entry.name) {
+    and if heard.has_letters_of(filed) {
       found.figures == exact
     } else {
-      query.are_best(found.figures, heard.untitled, entry.name.untitled)
+      query.are_best(found.figures, heard.words, filed.words)
     }
 }
 
 // One pair is enough for a pairing.
-spec fn Index.is_found(self, id: Int, heard: FullName) -> Bool {
-  entry = @filed.get(id) else return false
-  heard.has_letters_of(entry.name)
-    or pieces.have_a_pair(heard.untitled.pieces, entry.name.untitled.pieces)
+spec fn Index.is_found(self, id: Int, heard: ParsedName) -> Bool {
+  filed = @filed.get(id) else return false
+  heard.has_letters_of(filed) or pieces.have_a_pair(heard.words.pieces, filed.words.pieces)
 }
 
 // Whether only a title's letters make the name exact.
-spec fn Index.needs_titles(self, id: Int, heard: FullName) -> Bool {
-  entry = @filed.get(id) else return false
-  heard.has_letters_of(entry.name)
-    and not query.are_best(exact, heard.untitled, entry.name.untitled)
+spec fn Index.needs_titles(self, id: Int, heard: ParsedName) -> Bool {
+  filed = @filed.get(id) else return false
+  heard.has_letters_of(filed) and not query.are_best(exact, heard.words, filed.words)
 }
 
 // Whether the best pairing has all three figures 0.
 spec fn Index.is_exact_without_titles(self, heard: Str, filed: Str) -> Bool {
   a = pieces.read_name(heard, @rules.book, @key_limit)
   b = pieces.read_name(filed, @rules.book, @key_limit)
-  query.are_best(exact, a.untitled, b.untitled)
+  query.are_best(exact, a.words, b.words)
 }
 
-spec fn Index.is_left_out(self, id: Int, heard: FullName, ranked: [Match]) -> Bool {
+spec fn Index.is_left_out(self, id: Int, heard: ParsedName, ranked: [Match]) -> Bool {
   @is_found(id, heard) and every found in ranked { found.id != id }
 }
 
@@ -200,13 +198,13 @@ spec fn have_distinct_ids(matches: [Match]) -> Bool {
   }
 }
 
-spec fn Index.are_ranked(self, matches: [Match], heard: FullName) -> Bool {
+spec fn Index.are_ranked(self, matches: [Match], heard: ParsedName) -> Bool {
   have_distinct_ids(matches) and every j, later in matches {
     every i in 0..j { @comes_before(matches[i], later, heard) }
   }
 }
 
-spec fn Index.comes_before(self, a: Match, b: Match, heard: FullName) -> Bool {
+spec fn Index.comes_before(self, a: Match, b: Match, heard: ParsedName) -> Bool {
   (a.figures.missed, a.figures.cost, a.figures.spare, @needs_titles(a.id, heard), a.id)
     < (b.figures.missed, b.figures.cost, b.figures.spare, @needs_titles(b.id, heard), b.id)
 }

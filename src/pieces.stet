@@ -17,27 +17,34 @@ pub fn Span.word_count(self) -> Size { @end - @start }
 // Some neighboring words, read as one name.
 pub data Piece { words: Span, letters: Text, keys: List<Text> }
 
-pub type Name { pub readonly word_count: Size, pub readonly pieces: List<Piece> }
-  claim every piece in @pieces { piece.words.end <= @word_count }
+// How many words a name has, and the pieces that they make.
+pub type Words { pub readonly count: Size, pub readonly pieces: List<Piece> }
+  claim every piece in @pieces { piece.words.end <= @count }
 
-// A name's titles are among its letters, and in none of its pieces.
-pub data FullName { letters: Text, untitled: Name }
-
-pub fn read_name(text: Str, book: Rulebook, key_limit: Limit) -> FullName {
-  untitled = read_words(without_titles(text, book), book, key_limit)
-  FullName { letters: read_as(text, book), untitled }
+// A name, with what the index compares it by.
+pub data ParsedName {
+  // This is exactly as it was given.
+  name: Text,
+  // Its titles are among its letters, but not among its words.
+  letters: Text,
+  words: Words,
 }
 
-pub fn FullName.has_letters_of(self, other: FullName) -> Bool {
+pub fn read_name(name: Str, book: Rulebook, key_limit: Limit) -> ParsedName {
+  words = read_words(without_titles(name, book), book, key_limit)
+  ParsedName { name, letters: letters_in(name, book), words }
+}
+
+pub fn ParsedName.has_letters_of(self, other: ParsedName) -> Bool {
   not @letters.is_empty() and @letters == other.letters
 }
 
 // An "and" that joins two titles is left out with them.
 pub fn without_titles(text: Str, book: Rulebook) -> Text {
-  claim result == text or any part in parts_of(text) { titles.has(read_as(part, book)) }
+  claim result == text or any part in parts_of(text) { titles.has(letters_in(part, book)) }
 
   parts = parts_of(text)
-  read = parts.map(part => read_as(part, book))
+  read = parts.map(part => letters_in(part, book))
   if not read.any(word => titles.has(word)) { return text }
 
   var kept = List<Str>()
@@ -56,13 +63,13 @@ fn is_between_titles(before: [Text], after: [Text]) -> Bool {
   titles.has(left) and titles.has(right)
 }
 
-fn read_as(text: Str, book: Rulebook) -> Text { Text.from_chars(book.letters_of(text)) }
+fn letters_in(text: Str, book: Rulebook) -> Text { Text.from_chars(book.letters_of(text)) }
 
-pub fn read_words(text: Str, book: Rulebook, key_limit: Limit) -> Name {
+pub fn read_words(text: Str, book: Rulebook, key_limit: Limit) -> Words {
   spec written = words_of(text, book)
   spec whole = book.letters_of(text)
 
-  claim result.word_count == if whole.is_empty() { written.size } else { max(written.size, 1) }
+  claim result.count == if whole.is_empty() { written.size } else { max(written.size, 1) }
   claim whole.is_empty() or result.has_whole(Text.from_chars(whole))
 
   words = words_of(text, book)
@@ -86,7 +93,7 @@ pub fn read_words(text: Str, book: Rulebook, key_limit: Limit) -> Name {
     pieces.push(read_piece(Span { start: 0, end: word_count }, spelling, book, key_limit))
   }
 
-  Name { word_count, pieces }
+  Words { count: word_count, pieces }
 }
 
 fn words_of(text: Str, book: Rulebook) -> List<Str> {
@@ -136,9 +143,9 @@ pub fn Piece.cost_with(self, other: Piece) -> PairCost? {
   cheapest
 }
 
-pub spec fn Name.has_whole(self, letters: Str) -> Bool {
+pub spec fn Words.has_whole(self, letters: Str) -> Bool {
   any piece in @pieces {
-    piece.words.start == 0 and piece.words.end == @word_count and piece.letters == letters
+    piece.words.start == 0 and piece.words.end == @count and piece.letters == letters
   }
 }
 

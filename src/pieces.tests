@@ -21,9 +21,9 @@ test "a minus sign, a soft hyphen, a zero-width space and a wide comma don't sep
 // Each piece's letters, between its start and its end. The name as written is in brackets.
 fn shown(text: Str) -> Text {
   book = book_of(["é", "\u{9cb}", "\u{ddc}", "\u{d9a}\u{dca}"].map(group => says(group, "X")))
-  name = read_name(text, book, 8)
-  all = name.untitled.pieces.map(piece => "{piece.words.start}{piece.letters}{piece.words.end}")
-  (all + ["[{name.letters}]"]).join(" ")
+  parsed = read_name(text, book, 8)
+  all = parsed.words.pieces.map(piece => "{piece.words.start}{piece.letters}{piece.words.end}")
+  (all + ["[{parsed.letters}]"]).join(" ")
 }
 
 test shown {

@@ -1,17 +1,17 @@
 // Compares one heard name with filed ones.
 import ./catalog { Catalog }
 import ./pairing { Figures, Pair }
-import ./pieces { Name, Piece, Span }
+import ./pieces { Words, Piece, Span }
 
 pub type Query {
-  pub readonly heard: Name,
+  pub readonly heard: Words,
   // Each heard piece under its position, so that long names aren't compared piece by piece.
   positions: Catalog,
 }
   claim every at, piece in @heard.pieces { @positions.holds(at, [piece]) }
   claim every at: Int { 0 <= at < @heard.pieces.size or @positions.holds(at, []) }
 
-pub fn Query.new(take heard: Name) -> Query {
+pub fn Query.new(take heard: Words) -> Query {
   claim result.heard == heard
 
   var positions = Catalog.new()
@@ -25,15 +25,15 @@ pub fn Query.new(take heard: Name) -> Query {
 }
 
 // Returns the figures of the best pairing, or none if there's no pairing.
-pub fn Query.compare(self, filed: Name) -> Figures? {
+pub fn Query.compare(self, filed: Words) -> Figures? {
   claim (result is not none) == pieces.have_a_pair(@heard.pieces, filed.pieces)
   claim every figures: Figures { (result == figures) == are_best(figures, @heard, filed) }
 
   pairs = @pairs_with(filed)
-  pairing.best(pairs, @heard.word_count, filed.word_count)
+  pairing.best(pairs, @heard.count, filed.count)
 }
 
-fn Query.pairs_with(self, filed: Name) -> List<Pair> {
+fn Query.pairs_with(self, filed: Words) -> List<Pair> {
   claim every pair: Pair { result.has(pair) == is_pair(pair, @heard, filed) }
   claim result.is_empty() != pieces.have_a_pair(@heard.pieces, filed.pieces)
 
@@ -60,24 +60,24 @@ fn Query.pairs_with(self, filed: Name) -> List<Pair> {
 }
 
 // Whether some pairing of the two names has these figures, and none has better ones.
-pub spec fn are_best(figures: Figures, heard: Name, filed: Name) -> Bool {
+pub spec fn are_best(figures: Figures, heard: Words, filed: Words) -> Bool {
   opaque
   pairing.none_is_negative(figures)
     and (any chosen: List<Pair> {
       is_pairing(chosen, heard, filed)
-        and pairing.are_figures_of(figures, chosen, heard.word_count, filed.word_count)
+        and pairing.are_figures_of(figures, chosen, heard.count, filed.count)
     })
     and every chosen: List<Pair> {
       not is_pairing(chosen, heard, filed)
-        or pairing.are_as_good(figures, chosen, heard.word_count, filed.word_count)
+        or pairing.are_as_good(figures, chosen, heard.count, filed.count)
     }
 }
 
-spec fn is_pairing(chosen: [Pair], heard: Name, filed: Name) -> Bool {
+spec fn is_pairing(chosen: [Pair], heard: Words, filed: Words) -> Bool {
   pairing.can_go_together(chosen) and every pair in chosen { is_pair(pair, heard, filed) }
 }
 
-spec fn is_pair(pair: Pair, heard: Name, filed: Name) -> Bool {
+spec fn is_pair(pair: Pair, heard: Words, filed: Words) -> Bool {
   any a in heard.pieces {
     any b in filed.pieces { joins(pair, a, b) }
   }
@@ -92,17 +92,17 @@ spec fn include(pairs: [Pair], heard: Piece, filed: Piece) -> Bool {
   not heard.pairs_with(filed) or any pair in pairs { joins(pair, heard, filed) }
 }
 
-pub proof fn best_are_unique(a: Figures, b: Figures, heard: Name, filed: Name) {
+pub proof fn best_are_unique(a: Figures, b: Figures, heard: Words, filed: Words) {
   require are_best(a, heard, filed), are_best(b, heard, filed)
   claim a == b
 }
 
-pub proof fn best_need_a_pair(figures: Figures, heard: Name, filed: Name) {
+pub proof fn best_need_a_pair(figures: Figures, heard: Words, filed: Words) {
   require are_best(figures, heard, filed)
   claim pieces.have_a_pair(heard.pieces, filed.pieces)
 }
 
-pub proof fn wholes_pair_exactly(heard: Name, filed: Name, letters: Str) {
+pub proof fn wholes_pair_exactly(heard: Words, filed: Words, letters: Str) {
   require heard.has_whole(letters), filed.has_whole(letters)
   claim pieces.have_a_pair(heard.pieces, filed.pieces)
   claim every figures: Figures {
@@ -110,8 +110,8 @@ pub proof fn wholes_pair_exactly(heard: Name, filed: Name, letters: Str) {
   }
 
   spec pair = Pair {
-    heard: Span { start: 0, end: heard.word_count },
-    filed: Span { start: 0, end: filed.word_count },
+    heard: Span { start: 0, end: heard.count },
+    filed: Span { start: 0, end: filed.count },
     cost: 0,
   }
 
