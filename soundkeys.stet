@@ -21,6 +21,7 @@ import ./src/ranking
 import ./src/rows
 import ./src/rule
 import ./src/rulebook { Rulebook }
+import ./src/terms { Term, terms_of_name }
 
 pub type Rule = rule.Rule
 pub type Sound = rule.Sound

@@ -1,71 +1,49 @@
-// Finds the pieces that pair with a given one, without looking at any others.
-import ./pieces { Piece }
+// Finds the ids that are listed under some terms, without looking at any others.
+import ./terms { Term }
 
-// Two pieces pair just when they share one of these.
-type Term = letters(Text) | key(Text)
-
-// Holds pieces under ids. Several may have the same one.
 pub type Catalog { ids: Map<Term, Set<Int>> }
 
 pub fn Catalog.new() -> Catalog {
-  claim every id: Int { result.holds(id, []) }
+  claim every id: Int {
+    every term: Term { not result.lists(id, term) }
+  }
 
   Catalog { ids: Map() }
 }
 
-pub fn Catalog.add(edit self, id: Int, added: [Piece]) {
-  claim if (old self).holds(id, []) { @holds(id, added) }
-  claim @differs_only_in(id, old self)
+pub fn Catalog.add(edit self, id: Int, added: [Term]) {
+  claim @is_with(old self, id, added)
 
-  terms = terms_of(added)
-  for done, term in terms {
-    invariant every other: Int {
-      every listed: Term {
-        @lists(other, listed)
-          == ((old self).lists(other, listed) or (other == id and terms[..done].has(listed)))
-      }
-    }
+  for done, term in added {
+    invariant @is_with(old self, id, added[..done])
 
     @ids.get_or_insert(term, Set()).add(id)
   }
 }
 
-// This has to be given all of the id's pieces.
-pub fn Catalog.remove(edit self, id: Int, removed: [Piece]) {
-  claim if (old self).holds(id, removed) { @holds(id, []) }
-  claim @differs_only_in(id, old self)
+pub fn Catalog.remove(edit self, id: Int, removed: [Term]) {
+  claim @is_without(old self, id, removed)
 
-  terms = terms_of(removed)
-  for done, term in terms {
-    invariant every other: Int {
-      every listed: Term {
-        @lists(other, listed)
-          == ((old self).lists(other, listed) and not (other == id and terms[..done].has(listed)))
-      }
-    }
+  for done, term in removed {
+    invariant @is_without(old self, id, removed[..done])
 
-    // The term is gone already if two of the pieces have it, and no other id does.
+    // The term is gone already if it's given twice, and no other id has it.
     edit ids = @ids.get(term) else continue
     ids.swap_remove(id)
     if ids.is_empty() { @ids.swap_remove(term) }
   }
 }
 
-// Returns the ids of the pieces that pair with any of these.
-pub fn Catalog.find(self, wanted: [Piece]) -> Set<Int> {
+// Returns the ids that are listed under any of these terms.
+pub fn Catalog.find(self, wanted: [Term]) -> Set<Int> {
   claim every id: Int {
-    every held: List<Piece> {
-      if @holds(id, held) { result.has(id) == pieces.have_a_pair(wanted, held) }
-    }
-  } by {
-    pair_by_a_term(wanted, held)
+    result.has(id) == any listed in wanted { @lists(id, listed) }
   }
 
   var found = Set<Int>()
-  terms = terms_of(wanted)
-  for done, term in terms {
+  for done, term in wanted {
     invariant every id: Int {
-      found.has(id) == any listed in terms[..done] { @lists(id, listed) }
+      found.has(id) == any listed in wanted[..done] { @lists(id, listed) }
     }
 
     if @ids.get(term) is some(ids) { found.add_all(ids) }
@@ -74,64 +52,24 @@ pub fn Catalog.find(self, wanted: [Piece]) -> Set<Int> {
   found
 }
 
-fn terms_of(all: [Piece]) -> List<Term> {
-  claim every term: Term { result.has(term) == have_term(all, term) }
-
-  var terms = List<Term>()
-  for done, piece in all {
-    invariant every term: Term { terms.has(term) == have_term(all[..done], term) }
-
-    terms.push(:letters(piece.letters))
-    spec before = terms
-    for place, key in piece.keys {
-      invariant every term: Term {
-        terms.has(term)
-          == (before.has(term)
-            or (term is :key(text) and not text.is_empty() and piece.keys[..place].has(text)))
-      }
-
-      if not key.is_empty() { terms.push(:key(key)) }
-    }
-  }
-
-  terms
-}
-
-// Whether the id is listed under the terms of these pieces, and no others.
-pub spec fn Catalog.holds(self, id: Int, held: [Piece]) -> Bool {
-  opaque
-  every term: Term { @lists(id, term) == have_term(held, term) }
-}
-
-pub spec fn Catalog.differs_only_in(self, id: Int, before: Catalog) -> Bool {
-  every other: Int {
-    every held: List<Piece> {
-      if other != id and before.holds(other, held) { @holds(other, held) }
-    }
-  }
-}
-
-spec fn Catalog.lists(self, id: Int, term: Term) -> Bool {
+pub spec fn Catalog.lists(self, id: Int, term: Term) -> Bool {
   @ids.get(term) is some(ids) and ids.has(id)
 }
 
-spec fn have_term(all: [Piece], term: Term) -> Bool {
-  any piece in all { has_term(piece, term) }
-}
-
-spec fn has_term(piece: Piece, term: Term) -> Bool {
-  match term {
-    :letters(letters) => letters == piece.letters
-    :key(key) => not key.is_empty() and piece.keys.has(key)
+// Whether this lists just what `before` does, and the id under the added terms too.
+pub spec fn Catalog.is_with(self, before: Catalog, id: Int, added: [Term]) -> Bool {
+  every other: Int {
+    every term: Term {
+      @lists(other, term) == (before.lists(other, term) or (other == id and added.has(term)))
+    }
   }
 }
 
-proof fn pair_by_a_term(these: [Piece], those: [Piece]) {
-  claim pieces.have_a_pair(these, those)
-    == any term: Term { have_term(these, term) and have_term(those, term) }
-
-  prove every piece in these {
-    have_term(these, :letters(piece.letters))
-      and every key in piece.keys { key.is_empty() or have_term(these, :key(key)) }
+// Whether this lists just what `before` does, apart from the id under the removed terms.
+pub spec fn Catalog.is_without(self, before: Catalog, id: Int, removed: [Term]) -> Bool {
+  every other: Int {
+    every term: Term {
+      @lists(other, term) == (before.lists(other, term) and not (other == id and removed.has(term)))
+    }
   }
 }

@@ -3,20 +3,12 @@
 part of soundkeys
 
 // Names, each under an id of the caller's.
-pub type Index {
-  rules: Rules,
-  key_limit: Limit,
-  filed: Map<Int, ParsedName>,
-  catalog: Catalog,
-  // The ids under all of each name's letters, titles included.
-  by_letters: Map<Text, Set<Int>>,
-}
-  // Both lookups have what's filed now, and nothing that was removed or replaced.
-  claim every id, filed in @filed { @catalog.holds(id, filed.words.pieces) }
-  claim every id: Int { @filed.has(id) or @catalog.holds(id, []) }
-  claim every id, filed in @filed { @by_letters.get(filed.letters) is some(ids) and ids.has(id) }
-  claim every spelling, ids in @by_letters {
-    every id in ids { @filed.get(id) is some(filed) and filed.letters == spelling }
+pub type Index { rules: Rules, key_limit: Limit, filed: Map<Int, ParsedName>, catalog: Catalog }
+  // The catalog has what's filed now, and nothing that was removed or replaced.
+  claim every id: Int {
+    every term: Term {
+      @catalog.lists(id, term) == (@filed.get(id) is some(filed) and terms.is_term_of(term, filed))
+    }
   }
   claim every pub method {
     if (old self).is_current() { @is_current() }
@@ -44,7 +36,7 @@ pub fn Index.new(take rules: Rules, key_limit: Limit = default_limit) -> Index {
   claim result.reads_by(rules, key_limit) and result.is_current()
   claim every id: Int { result.name_under(id) is none }
 
-  Index { rules, key_limit, filed: Map(), catalog: Catalog.new(), by_letters: Map() }
+  Index { rules, key_limit, filed: Map(), catalog: Catalog.new() }
 }
 
 // Files a name, in place of any that the id has.
@@ -54,8 +46,7 @@ pub fn Index.file(edit self, id: Int, name: Str) {
 
   @remove(id)
   filed = pieces.read_name(name, @rules.book, @key_limit)
-  @catalog.add(id, filed.words.pieces)
-  @by_letters.get_or_insert(filed.letters, Set()).add(id)
+  @catalog.add(id, terms_of_name(filed))
   @filed[id] = filed
 }
 
@@ -66,10 +57,7 @@ pub fn Index.remove(edit self, id: Int) -> ignorable Bool {
   claim @name_under(id) is none and @differs_only_in(id, old self)
 
   filed = @filed.swap_remove(id) else return false
-  @catalog.remove(id, filed.words.pieces)
-  edit ids = @by_letters[filed.letters]
-  ids.swap_remove(id)
-  if ids.is_empty() { @by_letters.swap_remove(filed.letters) }
+  @catalog.remove(id, terms_of_name(filed))
   true
 }
 
@@ -124,12 +112,9 @@ pub fn Index.search(self, heard: Str, limit: Limit = default_search_limit) -> Ma
 
 // Returns the ids of the names that match, without looking at any others.
 fn Index.candidates(self, heard: ParsedName) -> Set<Int> {
-  claim every id: Int { result.has(id) == @is_found(id, heard) }
-
-  var ids = @catalog.find(heard.words.pieces)
-  if not heard.letters.is_empty() and @by_letters.get(heard.letters) is some(same) {
-    ids.add_all(same)
+  claim every id: Int { result.has(id) == @is_found(id, heard) } by {
+    if @filed.get(id) is some(filed) { terms.match_by_a_term(heard, filed) }
   }
 
-  ids
+  @catalog.find(terms_of_name(heard))
 }

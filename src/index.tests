@@ -3,5 +3,5 @@ test "an index forgets the letters of names that were replaced or removed" {
   for id, name in ["Dr Lee", "Drlee", "?"] { index.file(id, name) }
   index.file(0, "Mrs")
   for id in 0..3 { index.remove(id) }
-  expect index.by_letters.is_empty()
+  expect index.catalog == Catalog.new()
 }

@@ -2,23 +2,23 @@
 import ./catalog { Catalog }
 import ./pairing { Figures, Pair }
 import ./pieces { Words, Piece, Span }
+import ./terms { Term, terms_of }
 
 pub type Query {
   pub readonly heard: Words,
   // Each heard piece under its position, so that long names aren't compared piece by piece.
   positions: Catalog,
 }
-  claim every at, piece in @heard.pieces { @positions.holds(at, [piece]) }
-  claim every at: Int { 0 <= at < @heard.pieces.size or @positions.holds(at, []) }
+  claim has_positions_of(@positions, @heard.pieces)
 
 pub fn Query.new(take heard: Words) -> Query {
   claim result.heard == heard
 
   var positions = Catalog.new()
   for at, piece in heard.pieces {
-    invariant every other: Int { 0 <= other < at or positions.holds(other, []) }
+    invariant has_positions_of(positions, heard.pieces[..at])
 
-    positions.add(at, [piece])
+    positions.add(at, terms_of([piece]))
   }
 
   Query { heard, positions }
@@ -44,8 +44,7 @@ fn Query.pairs_with(self, filed: Words) -> List<Pair> {
       every partner in @heard.pieces { include(pairs, partner, earlier) }
     }
 
-    partners = @positions.find([piece])
-    prove every at, partner in @heard.pieces { partners.has(at) == partner.pairs_with(piece) }
+    partners = @partners_of(piece)
     for at in partners {
       invariant every i, other in @heard.pieces { _rest.has(i) or include(pairs, other, piece) }
 
@@ -57,6 +56,26 @@ fn Query.pairs_with(self, filed: Words) -> List<Pair> {
   }
 
   pairs
+}
+
+// Returns the positions of the heard pieces that pair with a filed one.
+fn Query.partners_of(self, piece: Piece) -> Set<Int> {
+  claim every at: Int {
+    result.has(at) == (@heard.pieces.get(at) is some(partner) and partner.pairs_with(piece))
+  } by {
+    if @heard.pieces.get(at) is some(partner) { terms.pair_by_a_term([partner], [piece]) }
+  }
+
+  @positions.find(terms_of([piece]))
+}
+
+// Whether each piece's position is listed under its terms, and nothing else is listed.
+spec fn has_positions_of(positions: Catalog, all: [Piece]) -> Bool {
+  every at: Int {
+    every term: Term {
+      positions.lists(at, term) == (all.get(at) is some(piece) and terms.have_term([piece], term))
+    }
+  }
 }
 
 // Whether some pairing of the two names has these figures, and none has better ones.
