@@ -9,7 +9,7 @@ pub module
 // Names and tables may come from strangers.
 must not panic
 
-part src/index, src/index_claims, src/proofs/index
+part src/index, src/index_claims, src/matching, src/proofs/index
 
 import ./src/catalog { Catalog }
 import ./src/folding

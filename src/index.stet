@@ -63,58 +63,20 @@ pub fn Index.remove(edit self, id: Int) -> ignorable Bool {
 
 // Returns the filed names that are most like the one that was heard.
 pub fn Index.search(self, heard: Str, limit: Limit = default_search_limit) -> Matches {
-  spec name = pieces.read_name(heard, @rules.book, @key_limit)
+  spec wanted = pieces.read_name(heard, @rules.book, @key_limit)
 
   claim terminates
-  claim @is_answer(result, name, limit)
+  claim @is_answer(result, wanted, limit)
 
   // This lets a proof about a search speak of the heard name's pieces.
   claim pieces.read_name(heard, @rules.book, @key_limit) returns _
 
   parsed = pieces.read_name(heard, @rules.book, @key_limit)
-  wanted = Query.new(parsed.words)
-
-  var ranked = List<Match>(), needing_titles = Set<Int>()
-  ids = @candidates(parsed)
-  for id in ids {
-    invariant every found in ranked {
-      @is_match(found, name) and ids.has(found.id) and not _rest.has(found.id)
-    }
-
-    invariant every other: Int {
-      needing_titles.has(other)
-        == (ids.has(other) and not _rest.has(other) and @needs_titles(other, name))
-    }
-
-    filed = @filed[id]
-    paired = wanted.compare(filed.words)
-
-    // A name's own letters have to find it, so "Drlee" finds "Dr Lee", and "Mrs" finds "Mrs".
-    if paired != exact and parsed.has_letters_of(filed) {
-      ranked.push(Match { id, name: filed.name, figures: exact })
-      needing_titles.add(id)
-    } else if paired is some(figures) {
-      ranked.push(Match { id, name: filed.name, figures })
-    }
-  }
-
-  ranked.sort_by(found => (found.figures, needing_titles.has(found.id), found.id))
-  prove have_distinct_ids(ranked)
-  prove every id in ids {
-    any found in ranked { found.id == id }
-  }
-
-  is_cut_off = ranked.size > limit
-  proof first_are_the_best(self, name, ranked, min(limit, ranked.size))
-  ranked.truncate(limit)
-  Matches { ranked, is_cut_off }
-}
-
-// Returns the ids of the names that match, without looking at any others.
-fn Index.candidates(self, heard: ParsedName) -> Set<Int> {
-  claim every id: Int { result.has(id) == @is_found(id, heard) } by {
-    if @filed.get(id) is some(filed) { terms.match_by_a_term(heard, filed) }
-  }
-
-  @catalog.find(terms_of_name(heard))
+  var ranks = @score_all(@candidates(parsed), parsed)
+  spec unsorted = ranks
+  ranks.sort()
+  proof any_order_has_all_ranks(self, parsed, unsorted, ranks)
+  matches = @first_matches(ranks, limit)
+  proof first_ranks_are_the_answer(self, parsed, ranks, matches, limit)
+  matches
 }

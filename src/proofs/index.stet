@@ -2,6 +2,59 @@
 
 part of soundkeys
 
+spec fn Index.is_rank(self, rank: Rank, heard: ParsedName) -> Bool {
+  @filed.has(rank.id)
+    and @is_match(@match_for(rank), heard)
+    and rank.needs_titles == @needs_titles(rank.id, heard)
+}
+
+// Whether these are the ranks of all the matches, each once and in any order.
+spec fn Index.are_all_ranks(self, ranks: [Rank], heard: ParsedName) -> Bool {
+  (every rank in ranks { @is_rank(rank, heard) })
+    and ranks.all_distinct(rank => rank.id)
+    and every id: Int {
+      not @is_found(id, heard) or any rank in ranks { rank.id == id }
+    }
+}
+
+spec fn Index.are_first_of(self, matches: Matches, ranks: [Rank], limit: Int) -> Bool {
+  matches.ranked.size == min(limit, ranks.size)
+    and matches.is_cut_off == (ranks.size > limit)
+    and every at, found in matches.ranked {
+      @filed.has(ranks[at].id) and found == @match_for(ranks[at])
+    }
+}
+
+proof fn any_order_has_all_ranks(index: Index, heard: ParsedName, a: [Rank], b: [Rank]) {
+  require index.are_all_ranks(a, heard), is_permutation(a, b)
+  claim index.are_all_ranks(b, heard)
+}
+
+proof fn first_ranks_are_the_answer(
+  index: Index,
+  heard: ParsedName,
+  ranks: [Rank],
+  matches: Matches,
+  limit: Limit,
+) {
+  require index.are_all_ranks(ranks, heard), ranks.is_sorted()
+  require index.are_first_of(matches, ranks, limit)
+  claim index.is_answer(matches, heard, limit)
+
+  all = ranks.map(rank => index.match_for(rank))
+  first_are_the_best(index, heard, all, matches.ranked.size)
+  prove matches.ranked == all[..matches.ranked.size]
+}
+
+proof fn first_are_the_best(index: Index, heard: ParsedName, all: [Match], count: Size) {
+  require count <= all.size,
+    index.are_ranked(all, heard),
+    every found in all { index.is_match(found, heard) }
+  require every id: Int { not index.is_left_out(id, heard, all) }
+  claim index.are_the_best(all[..count], heard)
+  claim (count < all.size) == any id: Int { index.is_left_out(id, heard, all[..count]) }
+}
+
 proof fn answers_carry_over(a: Index, b: Index, matches: Matches, heard: ParsedName, limit: Int) {
   require b.is_answer(matches, heard, limit), every id: Int { a.filed.get(id) == b.filed.get(id) }
   claim a.is_answer(matches, heard, limit)
@@ -13,15 +66,6 @@ proof fn has_one_answer(index: Index, a: Matches, b: Matches, heard: ParsedName,
 
   start_alike(index, heard, a.ranked, b.ranked, min(a.ranked.size, b.ranked.size))
   prove if b.ranked.get(a.ranked.size) is some(next) { index.is_left_out(next.id, heard, a.ranked) }
-}
-
-proof fn first_are_the_best(index: Index, heard: ParsedName, all: [Match], count: Size) {
-  require count <= all.size,
-    index.are_ranked(all, heard),
-    every found in all { index.is_match(found, heard) }
-  require every id: Int { not index.is_left_out(id, heard, all) }
-  claim index.are_the_best(all[..count], heard)
-  claim (count < all.size) == any id: Int { index.is_left_out(id, heard, all[..count]) }
 }
 
 proof fn start_alike(index: Index, heard: ParsedName, a: [Match], b: [Match], count: Int) {
