@@ -7,8 +7,8 @@ part proofs/pairing
 
 import ./pieces { PairCost, Span }
 
-// This is wide enough that no name or table can overflow it.
-pub type Cost = i128
+// The sum of the costs of a pairing's pairs. An Int could overflow, and this can't.
+pub type PairingCost = i128
 
 pub data Pair { heard: Span, filed: Span, cost: PairCost }
 
@@ -17,7 +17,7 @@ pub data Figures {
   // The heard words that are left out.
   missed: Int,
   // The total cost of the pairs.
-  cost: Cost,
+  cost: PairingCost,
   // The filed words that are left out.
   spare: Int,
 }

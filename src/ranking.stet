@@ -4,7 +4,7 @@ import ./pronunciation {
   spoken,
 }
 import ./rulebook { Step }
-import ./search { Reading }
+import ./search { Pronunciation }
 
 // The most keys that a caller wants.
 pub type Limit = Int where it >= 1
@@ -28,60 +28,60 @@ pub fn best_keys(steps: [Step], limit: Limit) -> Keys {
   claim are_best_first(steps, result.ranked)
 
   var ranked = List<Text>(), seen = Set<Text>()
-  readings = candidates(steps, limit)
-  for done, reading in readings {
+  ways = candidates(steps, limit)
+  for done, way in ways {
     invariant are_best_first(steps, ranked)
     invariant every key in seen { ranked.has(key) }
-    invariant every earlier in readings[..done] { is_among(key_of(steps, earlier.choices), ranked) }
+    invariant every earlier in ways[..done] { is_among(key_of(steps, earlier.choices), ranked) }
     invariant ranked.size <= limit and are_distinct(ranked)
     invariant every key in ranked {
       seen.has(key) and is_key(steps, key) and has_no_repeats(key.char_list())
     }
 
-    key = Text.from_chars(spell(steps, reading.choices))
+    key = Text.from_chars(spell(steps, way.choices))
 
     // Stating these here keeps the proof quick.
-    prove key.char_list() == key_of(steps, reading.choices) and is_key(steps, key)
+    prove key.char_list() == key_of(steps, way.choices) and is_key(steps, key)
     if seen.has(key) { continue }
     if ranked.size == limit { return Keys { ranked, is_cut_off: true } }
-    proof next_reading_is_best(steps, readings, done, ranked, limit)
-    proof best_comes_next(steps, ranked, key, reading.choices)
+    proof next_way_is_best(steps, ways, done, ranked, limit)
+    proof best_comes_next(steps, ranked, key, way.choices)
     seen.add(key)
     ranked.push(key)
   }
 
-  proof next_reading_is_best(steps, readings, readings.size, ranked, limit)
+  proof next_way_is_best(steps, ways, ways.size, ranked, limit)
   Keys { ranked, is_cut_off: false }
 }
 
 // Sounds are compatible if one language has them all, so each language is searched by itself.
-fn candidates(steps: [Step], limit: Limit) -> List<Reading> {
-  claim every reading in result { is_compatible(steps, reading.choices) }
+fn candidates(steps: [Step], limit: Limit) -> List<Pronunciation> {
+  claim every way in result { is_compatible(steps, way.choices) }
   claim are_in_order(result) and lead_to_every_key(result, steps, limit)
 
-  var readings = List<Reading>()
+  var ways = List<Pronunciation>()
   languages = languages_to_try(steps)
   for language in languages {
-    invariant every reading in readings {
-      is_compatible(steps, reading.choices)
-        and reading.choices.size == steps.size
-        and reading.cost == reading.choices.sum()
+    invariant every way in ways {
+      is_compatible(steps, way.choices)
+        and way.choices.size == steps.size
+        and way.cost == way.choices.sum()
     }
 
-    readings.append(search.best_readings(steps, language, limit))
+    ways.append(search.best_pronunciations(steps, language, limit))
   }
 
-  prove every a in readings {
-    every b in readings {
+  prove every a in ways {
+    every b in ways {
       is_as_good(a.choices, b.choices) != is_better(b.choices, a.choices)
     }
   } by {
     one_is_better(a.choices, b.choices)
   }
 
-  readings.sort_with((a, b) => a.is_better_than(b))
-  prove every tried in languages { search.miss_nothing(readings, steps, tried, limit) }
-  readings
+  ways.sort_with((a, b) => a.is_better_than(b))
+  prove every tried in languages { search.miss_nothing(ways, steps, tried, limit) }
+  ways
 }
 
 // A language that no step mentions could only use the untagged sounds, as all the others can.
@@ -170,48 +170,47 @@ pub spec fn are_distinct(keys: [Text]) -> Bool {
   }
 }
 
-spec fn are_in_order(readings: [Reading]) -> Bool {
+spec fn are_in_order(ways: [Pronunciation]) -> Bool {
   opaque
-  every j, reading in readings {
-    every i in 0..j { is_as_good(readings[i].choices, reading.choices) }
+  every j, way in ways {
+    every i in 0..j { is_as_good(ways[i].choices, way.choices) }
   }
 }
 
 // Whichever keys a caller has already, the best way to get another one, in any language, is here.
-spec fn lead_to_every_key(readings: [Reading], steps: [Step], limit: Int) -> Bool {
+spec fn lead_to_every_key(ways: [Pronunciation], steps: [Step], limit: Int) -> Bool {
   opaque
   every choices: List<Size> {
     every known: List<Text> {
       if is_compatible(steps, choices)
           and known.size <= limit
           and not is_among(key_of(steps, choices), known) {
-        any reading in readings {
-          is_as_good(reading.choices, choices)
-            and not is_among(key_of(steps, reading.choices), known)
+        any way in ways {
+          is_as_good(way.choices, choices) and not is_among(key_of(steps, way.choices), known)
         }
       }
     }
   }
 }
 
-proof fn next_reading_is_best(
+proof fn next_way_is_best(
   steps: [Step],
-  readings: [Reading],
+  ways: [Pronunciation],
   done: Size,
   keys: [Text],
   limit: Int,
 ) {
-  require are_in_order(readings), lead_to_every_key(readings, steps, limit)
-  require done <= readings.size, keys.size <= min(limit, 1 << 48)
-  require every reading in readings { is_compatible(steps, reading.choices) }
-  require every earlier in readings[..done] { is_among(key_of(steps, earlier.choices), keys) }
-  claim if readings.get(done) is some(next) {
+  require are_in_order(ways), lead_to_every_key(ways, steps, limit)
+  require done <= ways.size, keys.size <= min(limit, 1 << 48)
+  require every way in ways { is_compatible(steps, way.choices) }
+  require every earlier in ways[..done] { is_among(key_of(steps, earlier.choices), keys) }
+  claim if ways.get(done) is some(next) {
     is_best_of_the_rest(steps, next.choices, keys)
   } else {
     has_every_key(steps, keys)
   }
 
-  unfold are_in_order(readings)
+  unfold are_in_order(ways)
 }
 
 proof fn best_comes_next(steps: [Step], keys: [Text], key: Text, best: [Size]) {

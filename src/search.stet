@@ -15,16 +15,16 @@ import ./pronunciation {
 import ./rule { Sound }
 import ./rulebook { Step }
 
-// This is wide enough that no name or table can overflow it.
-type Cost = i128
+// How unlikely a pronunciation is: the sum of its choices. An Int could overflow, and this can't.
+type PronunciationCost = i128
 
-// A pronunciation: for each step, the position of the sound that was chosen. The cost is their sum.
-pub data Reading { choices: List<Size>, cost: Cost }
+// One way to say a name: for each step, the position of the sound that was chosen.
+pub data Pronunciation { choices: List<Size>, cost: PronunciationCost }
 
 // A pronunciation of the steps so far. It continues the branch at `parent` in the layer before.
 data Branch {
   prefix: Prefix,
-  cost: Cost,
+  cost: PronunciationCost,
   parent: Size,
   choice: Size,
   choices: ProofOnly<List<Size>>,
@@ -90,11 +90,11 @@ spec fn Prefixes.knows(self, prefix: Prefix) -> Bool {
     and has_no_repeats(prefix.key)
 }
 
-// Returns the best reading of each of the best keys, in order. There's one more than `limit` if
-// the language has that many keys.
-pub fn best_readings(steps: [Step], language: Str, limit: Int) -> List<Reading> {
-  claim every reading in result {
-    is_in_language(steps, reading.choices, language) and reading.cost == reading.choices.sum()
+// Returns the best pronunciation of each of the best keys, in order. There's one more than `limit`
+// if the language has that many keys.
+pub fn best_pronunciations(steps: [Step], language: Str, limit: Int) -> List<Pronunciation> {
+  claim every way in result {
+    is_in_language(steps, way.choices, language) and way.cost == way.choices.sum()
   }
 
   claim miss_nothing(result, steps, language, limit)
@@ -130,16 +130,15 @@ pub fn best_readings(steps: [Step], language: Str, limit: Int) -> List<Reading> 
     layers.push(branches)
   }
 
-  var readings = List<Reading>()
+  var ways = List<Pronunciation>()
   for rank, branch in layers[steps.size] {
-    invariant readings.size == rank and rank <= max(limit + 1, 0)
-    invariant every i, reading in readings {
-      reading.choices == layers[steps.size][i].choices
-        and reading.cost == layers[steps.size][i].cost
+    invariant ways.size == rank and rank <= max(limit + 1, 0)
+    invariant every i, way in ways {
+      way.choices == layers[steps.size][i].choices and way.cost == layers[steps.size][i].cost
     }
 
     if rank > limit { break }
-    readings.push(Reading { choices: trace_back(layers, rank), cost: branch.cost })
+    ways.push(Pronunciation { choices: trace_back(layers, rank), cost: branch.cost })
   }
 
   prove every choices: List<Size> {
@@ -147,7 +146,7 @@ pub fn best_readings(steps: [Step], language: Str, limit: Int) -> List<Reading> 
       if is_in_language(steps, choices, language)
           and known.size <= limit
           and not is_among(key_of(steps, choices), known) {
-        any i in 0..readings.size {
+        any i in 0..ways.size {
           is_as_good(layers[steps.size][i].choices, choices)
             and not is_among(layers[steps.size][i].prefix.key, known)
         }
@@ -158,11 +157,11 @@ pub fn best_readings(steps: [Step], language: Str, limit: Int) -> List<Reading> 
     is_near_the_front(layers[steps.size], choices, known)
   }
 
-  readings
+  ways
 }
 
 // Continues each branch by each sound that the language allows. The loops are nested this way so
-// that branches of equal cost come out in the order of `Reading.is_better_than`.
+// that branches of equal cost come out in the order of `Pronunciation.is_better_than`.
 fn branch_out(
   parents: [Branch],
   sounds: [Sound],
@@ -276,9 +275,10 @@ fn trace_back(layers: [List<Branch>], rank: Size) -> List<Size> {
   choices
 }
 
-// The cheaper reading is better. In a tie, it's the one with the likelier sound at the last step
-// where they differ, so that the limit cuts off variants of a name's end before those of its start.
-pub fn Reading.is_better_than(self, other: Reading) -> Bool {
+// The cheaper pronunciation is better. In a tie, it's the one with the likelier sound at the last
+// step where they differ, so that the limit cuts off variants of a name's end before those of its
+// start.
+pub fn Pronunciation.is_better_than(self, other: Pronunciation) -> Bool {
   require @choices.size == other.choices.size
   claim if @cost == @choices.sum() and other.cost == other.choices.sum() {
     result == is_better(@choices, other.choices)
@@ -292,16 +292,15 @@ pub fn Reading.is_better_than(self, other: Reading) -> Bool {
   false
 }
 
-// Whichever keys a caller has already, the best way to get another one is among the readings.
-pub spec fn miss_nothing(readings: [Reading], steps: [Step], language: Str, limit: Int) -> Bool {
+// Whichever keys a caller has already, the best way to get another one is among the pronunciations.
+pub spec fn miss_nothing(ways: [Pronunciation], steps: [Step], language: Str, limit: Int) -> Bool {
   every choices: List<Size> {
     every known: List<Text> {
       if is_in_language(steps, choices, language)
           and known.size <= limit
           and not is_among(key_of(steps, choices), known) {
-        any reading in readings {
-          is_as_good(reading.choices, choices)
-            and not is_among(key_of(steps, reading.choices), known)
+        any way in ways {
+          is_as_good(way.choices, choices) and not is_among(key_of(steps, way.choices), known)
         }
       }
     }

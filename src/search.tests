@@ -4,24 +4,24 @@ fn either(alternatives: [Str]) -> Step {
 }
 
 fn choices_of(steps: [Step], limit: Int, language: Str = "") -> Text {
-  best_readings(steps, language, limit).map(reading => "{reading.choices}").join(" ")
+  best_pronunciations(steps, language, limit).map(way => "{way.choices}").join(" ")
 }
 
-test "cheaper readings come first, and a tie goes to the one with the likelier end" {
+test "cheaper pronunciations come first, and a tie goes to the one with the likelier end" {
   steps = [either(["A", "B"]), either(["C", "D", "E"])]
   expect choices_of(steps, 9) == "[0, 0] [1, 0] [0, 1] [1, 1] [0, 2] [1, 2]"
 
-  readings = best_readings(steps, "", 9)
-  for i, a in readings {
-    for j, b in readings { expect a.is_better_than(b) == (i < j) }
+  ways = best_pronunciations(steps, "", 9)
+  for i, a in ways {
+    for j, b in ways { expect a.is_better_than(b) == (i < j) }
   }
 }
 
-test "there's one reading beyond the limit" {
+test "there's one pronunciation beyond the limit" {
   expect choices_of([either(["A", "B", "C", "D"])], 2) == "[0] [1] [2]"
 }
 
-test "readings that give the same key count once" {
+test "pronunciations that give the same key count once" {
   expect choices_of([either(["K", ""]), either(["K", "KK"])], 9) == "[0, 0]"
 }
 
@@ -45,5 +45,5 @@ test "only the language's own sounds are chosen" {
 
 test "2^500 pronunciations don't all have to be tried" {
   steps = List.filled_by(500, i => if i % 2 == 0 { either(["A", "B"]) } else { either(["C", "D"]) })
-  expect best_readings(steps, "", 3).map(reading => reading.cost) == [0, 1, 1, 1]
+  expect best_pronunciations(steps, "", 3).map(way => way.cost) == [0, 1, 1, 1]
 }

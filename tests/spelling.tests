@@ -5,21 +5,21 @@ import unicode
 import ./helpers { invalid, outcome }
 
 // With no rules, each letter stands for itself, so a key shows just what was read.
-fn read_as(name: Str) -> Text { Rules.new([]).keys(name).ranked.join(" ") }
+fn bare_key(name: Str) -> Text { Rules.new([]).keys(name).ranked.join(" ") }
 
 test "an apostrophe or a prime is ignored, even if Unicode counts it as a letter" {
   for code in 0x2b9..=0x2df {
-    expect read_as("O{Char.of(u32(code)) else never}Brien") == "obrien"
+    expect bare_key("O{Char.of(u32(code)) else never}Brien") == "obrien"
   }
 
   // A double apostrophe, N'Ko's two, the saltillo in both cases, and the Greek prime.
   for apostrophe in "\u{2ee}\u{7f4}\u{7f5}\u{a78b}\u{a78c}\u{374}".chars {
-    expect read_as("O{apostrophe}Brien") == "obrien"
+    expect bare_key("O{apostrophe}Brien") == "obrien"
   }
 }
 
 test "the raised letters on each side of those are still letters" {
-  expect read_as("K\u{2b8}a\u{2e1}") == "kyal"
+  expect bare_key("K\u{2b8}a\u{2e1}") == "kyal"
 }
 
 test "an invisible character is ignored, even if Unicode counts it as a letter or an accent" {
@@ -47,7 +47,7 @@ const accented_tatweels = "\u{fcf2}\u{fcf3}\u{fcf4}\u{fe71}\u{fe77}\u{fe79}\u{fe
 test "a tatweel inside a character is ignored, and its accents go to the letter before it" {
   for c in accented_tatweels.chars {
     accented = "ب" + unicode.nfkd("{c}").trim_prefix("\u{640}")
-    expect read_as("ب{c}د") == "بد"
+    expect bare_key("ب{c}د") == "بد"
     expect Rules.parse("{accented} | | | B").keys("ب{c}د").ranked == ["Bد"]
   }
 }
@@ -65,7 +65,7 @@ test "a rule with a tatweel is refused" {
 }
 
 test "digits and numerals of every kind count" {
-  expect read_as("7 \u{667} \u{3007} \u{bf0}") == "7\u{667}\u{3007}\u{bf0}"
+  expect bare_key("7 \u{667} \u{3007} \u{bf0}") == "7\u{667}\u{3007}\u{bf0}"
 }
 
 // Unicode files these under letters too, but each is an apostrophe, an accent, a tatweel or
