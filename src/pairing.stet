@@ -170,6 +170,8 @@ fn Grid.swapped(self, word: Size, cut: Size) -> Int {
 }
 
 fn Figures.plus(self, pair: Pair) -> Figures {
+  // The bound is 2^56 words, the largest Size, that each cost 2^57, the largest PairCost. One more
+  // pair can't overflow an i128.
   proved require @missed >= 0 and @cost <= 1 << 113 and @spare >= 0
 
   Figures {

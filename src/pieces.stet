@@ -113,7 +113,7 @@ fn read_piece(words: Span, spelling: [Char], book: Rulebook, key_limit: Limit) -
   Piece { words, letters: Text.from_chars(spelling), keys: keys.ranked }
 }
 
-// At most 1 plus two places in lists.
+// At most 1 plus two places in lists, and a place is less than 2^56, the largest Size.
 pub type PairCost = Int where 0 <= it <= 1 << 57
 
 // What it costs to pair two pieces, or none if they don't pair.

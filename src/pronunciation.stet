@@ -4,6 +4,10 @@
 import ./rule { Sound }
 import ./rulebook { Step }
 
+// Stet's lists have room for this many items. A proof's lists have no limit, so a lemma needs this
+// bound to show that a list that it makes is one that code could hold.
+pub const longest_list = 1 << 48
+
 // Whether one language has all of the chosen sounds.
 pub spec fn is_compatible(steps: [Step], choices: [Size]) -> Bool {
   any language: Text { is_in_language(steps, choices, language) }
@@ -143,7 +147,7 @@ pub proof fn one_is_new(keys: [List<Char>], known: [Text]) {
 }
 
 pub proof fn can_be_said(steps: [Step], language: Str) {
-  require steps.size <= 1 << 48
+  require steps.size <= longest_list
   require every step in steps {
     any sound in step.sounds { sound.suits(language) }
   }

@@ -1,7 +1,7 @@
 // Turns the best pronunciations in each language into one ranked set of keys.
 import ./pronunciation {
-  has_no_repeats, is_among, is_as_good, is_better, is_compatible, key_of, merged, one_is_better,
-  spoken,
+  has_no_repeats, is_among, is_as_good, is_better, is_compatible, key_of, longest_list, merged,
+  one_is_better, spoken,
 }
 import ./rulebook { Step }
 import ./search { Pronunciation }
@@ -201,7 +201,7 @@ proof fn next_way_is_best(
   limit: Int,
 ) {
   require are_in_order(ways), lead_to_every_key(ways, steps, limit)
-  require done <= ways.size, keys.size <= min(limit, 1 << 48)
+  require done <= ways.size, keys.size <= min(limit, longest_list)
   require every way in ways { is_compatible(steps, way.choices) }
   require every earlier in ways[..done] { is_among(key_of(steps, earlier.choices), keys) }
   claim if ways.get(done) is some(next) {
@@ -215,7 +215,7 @@ proof fn next_way_is_best(
 
 proof fn best_comes_next(steps: [Step], keys: [Text], key: Text, best: [Size]) {
   require are_best_first(steps, keys), is_best_of_the_rest(steps, best, keys)
-  require key.char_list() == key_of(steps, best), best.size <= 1 << 48
+  require key.char_list() == key_of(steps, best), best.size <= longest_list
   claim are_best_first(steps, keys + [key])
 }
 

@@ -169,7 +169,10 @@ fn branch_out(
   edit prefixes: Prefixes,
 ) -> List<Branch> {
   proved require every branch in parents { prefixes.knows(branch.prefix) }
+
+  // That's 2^56 steps that each cost 2^56, the largest Size. One more can't overflow an i128.
   proved require every branch in parents { branch.cost <= 1 << 112 }
+
   claim every branch in result {
     prefixes.knows(branch.prefix)
       and branch.parent < parents.size
