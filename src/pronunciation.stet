@@ -5,7 +5,7 @@ import ./rule { Sound }
 import ./rulebook { Step }
 
 // Stet's lists have room for this many items. A proof's lists have no limit, so a lemma needs this
-// bound to show that a list that it makes is one that code could hold.
+// bound to show that one of its lists is a `List` that code could hold.
 pub const longest_list = 1 << 48
 
 // Whether one language has all of the chosen sounds.

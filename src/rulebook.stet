@@ -46,6 +46,7 @@ pub fn Rulebook.add(edit self, rule: Rule) fails Problem {
   }
 
   claim if fails { not is_well_formed(rule) or @never_uses(rule) }
+  claim if fails { identical(self, old self) }
 
   entry = compile(rule)
 

@@ -100,6 +100,20 @@ proof fn better_comes_earlier(index: Index, heard: ParsedName, ranked: [Match], 
   has_one_match(index, heard, better)
 }
 
+proof fn words_decide(index: Index, heard: ParsedName, matches: Matches, limit: Int, id: Int) {
+  require index.is_answer(matches, heard, limit), index.filed.has(id)
+  require not heard.has_letters_of(index.filed[id])
+
+  spec filed = index.filed[id].words
+
+  claim if matches.ranked.first_where(found => found.id == id) is some(found) {
+    pieces.have_a_pair(heard.words.pieces, filed.pieces)
+      and query.are_best(found.figures, heard.words, filed)
+  } else {
+    matches.is_cut_off or not pieces.have_a_pair(heard.words.pieces, filed.pieces)
+  }
+}
+
 proof fn has_one_match(index: Index, heard: ParsedName, known: Match) {
   require index.is_match(known, heard)
 
