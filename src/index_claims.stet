@@ -44,8 +44,6 @@ pub proof fn titles_are_left_out(index: Index, id: Int, filed: Str, heard: Str, 
 
   if pieces.read_name(heard, book, index.key_limit) returns parsed
       and index.search(heard, limit) returns matches {
-    prove index.is_answer(matches, parsed, limit)
-
     // These steps spare the prover a long search.
     spec stored = index.filed[id]
     prove stored == pieces.read_name(filed, book, index.key_limit)

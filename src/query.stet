@@ -15,11 +15,7 @@ pub fn Query.new(take heard: Words) -> Query {
   claim result.heard == heard
 
   var positions = Catalog.new()
-  for at, piece in heard.pieces {
-    invariant has_positions_of(positions, heard.pieces[..at])
-
-    positions.add(at, terms_of([piece]))
-  }
+  for at, piece in heard.pieces { positions.add(at, terms_of([piece])) }
 
   Query { heard, positions }
 }

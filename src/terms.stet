@@ -22,6 +22,7 @@ pub fn terms_of(all: [Piece]) -> List<Term> {
 
   var terms = List<Term>()
   for done, piece in all {
+    // The list has just the terms of the pieces so far.
     invariant every term: Term { terms.has(term) == have_term(all[..done], term) }
 
     terms.push(:letters(piece.letters))

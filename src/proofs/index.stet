@@ -43,7 +43,6 @@ proof fn first_ranks_are_the_answer(
 
   all = ranks.map(rank => index.match_for(rank))
   first_are_the_best(index, heard, all, matches.ranked.size)
-  prove matches.ranked == all[..matches.ranked.size]
 }
 
 proof fn first_are_the_best(index: Index, heard: ParsedName, all: [Match], count: Size) {
@@ -65,7 +64,6 @@ proof fn has_one_answer(index: Index, a: Matches, b: Matches, heard: ParsedName,
   claim a == b
 
   start_alike(index, heard, a.ranked, b.ranked, min(a.ranked.size, b.ranked.size))
-  prove if b.ranked.get(a.ranked.size) is some(next) { index.is_left_out(next.id, heard, a.ranked) }
 }
 
 proof fn start_alike(index: Index, heard: ParsedName, a: [Match], b: [Match], count: Int) {
