@@ -1,17 +1,17 @@
 // Compares one heard name with filed ones.
 import ./catalog { Catalog }
 import ./pairing { Figures, Pair }
-import ./pieces { Words, Piece, Span }
+import ./pieces { Piece, Span, Words }
 import ./terms { Term, terms_of }
 
 pub type Query {
-  pub readonly heard: Words,
+  pub readonly heard: read Words,
   // Each heard piece under its position, so that long names aren't compared piece by piece.
   positions: Catalog,
 }
   claim has_positions_of(@positions, @heard.pieces)
 
-pub fn Query.new(take heard: Words) -> Query {
+pub fn Query.new(heard: Words) -> Query {
   claim result.heard == heard
 
   var positions = Catalog.new()
