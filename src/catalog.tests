@@ -2,7 +2,7 @@ import ./pieces { Piece, Span }
 import ./terms { terms_of }
 
 fn terms_of_piece(letters: Str, keys: List<Text>) -> List<Term> {
-  terms_of([Piece { words: Span { start: 0, end: 1 }, letters: letters, keys }])
+  terms_of([Piece { span: Span { start: 0, end: 1 }, letters: letters, keys }])
 }
 
 test "a piece is found by its letters or a key, but not the empty key or a key like its letters" {

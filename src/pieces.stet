@@ -15,11 +15,11 @@ pub data Span { start: Size, end: Size } where start < end
 pub fn Span.word_count(self) -> Size { @end - @start }
 
 // Some neighboring words, read as one name.
-pub data Piece { words: Span, letters: Text, keys: List<Text> }
+pub data Piece { span: Span, letters: Text, keys: List<Text> }
 
 // How many words a name has, and the pieces that they make.
 pub type Words { pub readonly count: Size, pub readonly pieces: List<Piece> }
-  claim every piece in @pieces { piece.words.end <= @count }
+  claim every piece in @pieces { piece.span.end <= @count }
 
 // A name, with what the index compares it by.
 pub data ParsedName {
@@ -108,9 +108,9 @@ fn is_separator(c: Char) -> Bool {
     or unicode.category(c) is :dash_punctuation
 }
 
-fn read_piece(words: Span, spelling: [Char], book: Rulebook, key_limit: Limit) -> Piece {
+fn read_piece(span: Span, spelling: [Char], book: Rulebook, key_limit: Limit) -> Piece {
   keys = ranking.best_keys(book.split(spelling), key_limit)
-  Piece { words, letters: Text.from_chars(spelling), keys: keys.ranked }
+  Piece { span, letters: Text.from_chars(spelling), keys: keys.ranked }
 }
 
 // At most 1 plus two places in lists, and a place is less than 2^56, the largest Size.
@@ -145,7 +145,7 @@ pub fn Piece.cost_with(self, other: Piece) -> PairCost? {
 
 pub spec fn Words.has_whole(self, letters: Str) -> Bool {
   any piece in @pieces {
-    piece.words.start == 0 and piece.words.end == @count and piece.letters == letters
+    piece.span.start == 0 and piece.span.end == @count and piece.letters == letters
   }
 }
 

@@ -22,7 +22,7 @@ test "a minus sign, a soft hyphen, a zero-width space and a wide comma don't sep
 fn shown(text: Str) -> Text {
   book = book_of(["é", "\u{9cb}", "\u{ddc}", "\u{d9a}\u{dca}"].map(group => says(group, "X")))
   parsed = read_name(text, book, 8)
-  all = parsed.words.pieces.map(piece => "{piece.words.start}{piece.letters}{piece.words.end}")
+  all = parsed.words.pieces.map(piece => "{piece.span.start}{piece.letters}{piece.span.end}")
   (all + ["[{parsed.letters}]"]).join(" ")
 }
 
@@ -45,7 +45,7 @@ fn cost(a: Str, b: Str) -> Int? { piece(a).cost_with(piece(b)) }
 
 fn piece(written: Str) -> Piece {
   parts = written.split(',').map(part => "{part}")
-  Piece { words: Span { start: 0, end: 1 }, letters: parts[0], keys: copy parts[1..] }
+  Piece { span: Span { start: 0, end: 1 }, letters: parts[0], keys: copy parts[1..] }
 }
 
 test cost {

@@ -46,7 +46,7 @@ fn Query.pairs_with(self, filed: Words) -> List<Pair> {
 
       partner = @heard.pieces[at]
       if partner.cost_with(piece) is some(cost) {
-        pairs.push(Pair { heard: partner.words, filed: piece.words, cost })
+        pairs.push(Pair { heard: partner.span, filed: piece.span, cost })
       }
     }
   }
@@ -99,7 +99,7 @@ spec fn is_pair(pair: Pair, heard: Words, filed: Words) -> Bool {
 }
 
 spec fn joins(pair: Pair, heard: Piece, filed: Piece) -> Bool {
-  pair.heard == heard.words and pair.filed == filed.words and heard.pairs_at(filed, pair.cost)
+  pair.heard == heard.span and pair.filed == filed.span and heard.pairs_at(filed, pair.cost)
 }
 
 // Whether the pair of these two pieces is here, if they have one.
