@@ -20,7 +20,9 @@ pub fn terms_of_name(parsed: ParsedName) -> List<Term> {
 pub fn terms_of(all: [Piece]) -> List<Term> {
   claim every term: Term { result.has(term) == have_term(all, term) }
 
+  // Most pieces have a key or two, so this saves growing the list.
   var terms = List<Term>()
+  terms.reserve(4 * all.size)
   for done, piece in all {
     // The list has just the terms of the pieces so far.
     invariant every term: Term { terms.has(term) == have_term(all[..done], term) }
