@@ -7,7 +7,7 @@ None.
 
 ### Keys
 1. Capitals, punctuation and the tatweel never change a name's keys.
-2. Adding an accent to a letter never changes a name's keys, unless my table has that accent, alone or on some letter. Greek's iota subscript is a letter and not an accent, since the capital of ᾳ is ΑΙ, and rule 1 comes first.
+2. Adding an accent or a vowel sign to a letter never changes a name's keys, unless my table has that mark, alone or on some letter. Greek's iota subscript is a letter and not an accent, since the capital of ᾳ is ΑΙ, and rule 1 comes first.
 3. At each position, the longest rule whose context fits is the one that's used.
 4. No key mixes sounds from incompatible languages.
 5. I get the best keys that there are, each once and no more than I asked for, and I'm told exactly when the limit cut some off.
